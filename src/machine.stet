@@ -1,0 +1,69 @@
+// How the belt and the spinner behave. The belt carries salt from the hopper to the spinner, which
+// throws it across the road. The truck is simulated a meter at a time, and a meter takes 3.6 s
+// divided by the speed in km/h.
+import ./route { Stretch, Width }
+
+pub const max_feed = 4_000  // grams a second
+const feed_change_per_second = 1_000
+const max_rpm = 1_400
+
+// Each rpm throws the salt 1 cm wider, and the slipstream takes back this many for each km/h.
+const slipstream_cm_per_kmh = 4
+
+pub type Speed = Int where 1 <= it <= 200
+
+// How fast the belt runs, in grams a second.
+pub type Feed = Int where 0 <= it <= max_feed
+pub type Rpm = Int where 0 <= it <= max_rpm
+
+// The grams that fall on one meter. The most is from a full belt at 1 km/h.
+pub type Dose = Int where 0 <= it <= 14_400
+
+// Whether a stretch asks for more grams a second than the belt can carry.
+pub spec fn is_too_fast_for_belt(stretch: Stretch, kmh: Int) -> Bool {
+  grams_an_hour = kmh * 1_000 * stretch.width_cm * stretch.salt_g_per_m2 / 100
+  grams_an_hour > max_feed * 3_600
+}
+
+// The whole grams that the belt carries while the truck drives one meter.
+pub fn dose(feed: Feed, kmh: Speed) -> Dose {
+  claim result * kmh * 1_000 <= feed * 3_600 < (result + 1) * kmh * 1_000
+
+  feed * 18 / (5 * kmh)
+}
+
+// The slowest feed that puts these grams on each meter, or the belt's limit if none does.
+pub fn feed_for(grams: u32, kmh: Speed) -> Feed {
+  claim result == max_feed or dose(result, kmh) >= grams
+  claim result == 0 or dose(result - 1, kmh) < grams
+
+  min((Int(grams) * 5 * kmh).ceil_div(18), max_feed)
+}
+
+// How much the feed can rise or fall while the truck drives one meter.
+pub fn feed_change_per_meter(kmh: Speed) -> Int {
+  claim 18 <= result <= 3_600
+
+  feed_change_per_second * 18 / (5 * kmh)
+}
+
+// The feed over the next meter. This is the belt's lag: it only moves toward its setting.
+pub fn next_feed(feed: Feed, setting: Feed, kmh: Speed) -> Feed {
+  claim min(feed, setting) <= result <= max(feed, setting)
+  claim (result - feed).abs() == min((setting - feed).abs(), feed_change_per_meter(kmh))
+
+  change = feed_change_per_meter(kmh)
+  if setting > feed { min(setting, feed + change) } else { max(setting, feed - change) }
+}
+
+// The spinner's setting and what it achieves. The spinner is light, so it doesn't lag.
+pub data Throw { rpm: Rpm, width_cm: Width }
+
+// Throws salt across exactly this width, or as much of it as the spinner can at this speed.
+pub fn throw_for(width_cm: Width, kmh: Speed) -> Throw {
+  claim result.width_cm == width_cm or (result.width_cm < width_cm and result.rpm == max_rpm)
+
+  slipstream_cm = slipstream_cm_per_kmh * kmh
+  rpm = min(width_cm + slipstream_cm, max_rpm)
+  Throw { rpm, width_cm: rpm - slipstream_cm }
+}

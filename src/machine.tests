@@ -1,0 +1,23 @@
+// At 36 km/h a meter takes a tenth of a second.
+expect dose(1_400, 36) == 140
+expect dose(1_409, 36) == 140
+expect dose(max_feed, 1) == 14_400
+
+expect feed_for(140, 36) == 1_400
+expect feed_for(140, 72) == 2_800
+expect feed_for(140, 40) == 1_556
+expect feed_for(140, 110) == max_feed
+
+test "the belt takes four seconds to reach its limit, and four to run down" {
+  (start, setting) = each((0, max_feed), (max_feed, 0))
+  var feed: Feed = start
+  for _ in 0..39 { feed = next_feed(feed, setting, 36) }
+  expect feed != setting
+  expect next_feed(feed, setting, 36) == setting
+}
+
+test "the spinner turns faster as the truck does, until it can't hold the width" {
+  expect throw_for(1_200, 10) == Throw { rpm: 1_240, width_cm: 1_200 }
+  expect throw_for(1_200, 50) == Throw { rpm: 1_400, width_cm: 1_200 }
+  expect throw_for(1_200, 51) == Throw { rpm: 1_400, width_cm: 1_196 }
+}
