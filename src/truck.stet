@@ -1,0 +1,125 @@
+// The truck on its route. Every change to the trip goes through this module.
+import ./machine { Dose, Feed, Rpm, Speed, is_too_fast_for_belt, max_feed }
+import ./record { Cause, Meter, Record }
+import ./route { Distance, Route, Stretch }
+
+// What a hopper holds, in grams.
+pub type Load = Int where 0 <= it <= 1_000_000_000
+
+pub type Truck {
+  pub readonly route: Route,
+  pub readonly record: Record,
+  pub readonly salt_loaded_g: Load,
+  pub readonly salt_left_g: Load,
+  pub readonly kmh: Speed? = none,  // none while the truck is standing
+  pub readonly feed: Feed = 0,
+  pub readonly rpm: Rpm = 0,
+}
+  claim @record.meters.size <= @route.length_m
+
+  // The salt on the road plus the salt in the hopper is the salt that was loaded.
+  claim @record.meters.sum(meter => meter.salt_g) + @salt_left_g == @salt_loaded_g
+
+  claim every at, meter in @record.meters {
+    every leg in @route.legs {
+      if leg.start <= at < leg.end { is_fairly_judged(meter, leg.stretch) }
+    }
+  }
+
+// A meter is called treated exactly when it got the full weight across the full width, and never
+// when it was driven too fast for the belt.
+pub spec fn is_fairly_judged(meter: Meter, stretch: Stretch) -> Bool {
+  has_weight = 100 * meter.salt_g >= stretch.width_cm * stretch.salt_g_per_m2
+  has_width = meter.width_cm == stretch.width_cm
+  is_treated = meter.verdict() is :treated
+  is_treated == (has_weight and has_width)
+    and not (is_treated and is_too_fast_for_belt(stretch, meter.kmh))
+}
+
+pub fn Truck.new(take route: Route, salt_g: Load) -> Truck {
+  Truck { route, record: Record.new(), salt_loaded_g: salt_g, salt_left_g: salt_g }
+}
+
+pub fn Truck.left_m(self) -> Int { @route.length_m - @record.driven_m() }
+
+pub data PastEnd {}
+
+pub fn Truck.drive(edit self, kmh: Speed, distance_m: Distance) fails PastEnd {
+  claim fails == (distance_m > (old self).left_m())
+  claim if fails { identical(self, old self) }
+  claim is_same_trip(old self, self)
+
+  // Each meter is recorded once, at the speed that was given.
+  claim if succeeds {
+    @record.meters.size == old @record.meters.size + distance_m
+      and every at in (old @record.meters.size)..@record.meters.size {
+        @record.meters[at].kmh == kmh
+      }
+  }
+
+  if distance_m > @left_m() { fail PastEnd {} }
+  for _ in 0..distance_m { @drive_meter(kmh) }
+}
+
+// Whether `later` has the same route and load, and all that `earlier` had recorded.
+pub spec fn is_same_trip(earlier: Truck, later: Truck) -> Bool {
+  later.route == earlier.route
+    and later.salt_loaded_g == earlier.salt_loaded_g
+    and later.record.meters.starts_with(earlier.record.meters)
+}
+
+fn Truck.drive_meter(edit self, kmh: Speed) {
+  require @left_m() > 0
+  claim is_same_trip(old self, self)
+  claim @record.meters.size == old @record.meters.size + 1
+  claim @record.meters[@record.meters.size - 1].kmh == kmh
+
+  index = @route.index_at(@record.driven_m())
+  setting = machine.feed_for(u32(@route.legs[index].stretch.need_g()), kmh)
+  feed = machine.next_feed(@feed, setting, kmh)
+  throw = machine.throw_for(@route.legs[index].stretch.width_cm, kmh)
+  meter = spread(@route.legs[index].stretch, kmh, feed, throw.width_cm, @salt_left_g)
+
+  @record.add(meter)
+  @salt_left_g -= meter.salt_g
+  @kmh = kmh
+  @feed = feed
+  @rpm = throw.rpm
+}
+
+// Works out what falls on one meter, and judges the meter by that alone.
+fn spread(
+  stretch: Stretch,
+  kmh: Speed,
+  feed: Feed,
+  width_cm: route.Width,
+  hopper_g: Load,
+) -> Meter {
+  require width_cm <= stretch.width_cm
+  claim result.kmh == kmh and result.salt_g <= hopper_g
+  claim is_fairly_judged(result, stretch)
+
+  need_g = stretch.need_g()
+  salt_g: Dose = min(machine.dose(feed, kmh), hopper_g)
+  cause: Cause? = if salt_g >= need_g {
+    if width_cm < stretch.width_cm { :too_fast_for_spinner } else { none }
+  } else if hopper_g < need_g {
+    :hopper_empty
+  } else if machine.dose(max_feed, kmh) < need_g {
+    :too_fast_for_belt
+  } else {
+    :belt_lagging
+  }
+
+  Meter { kmh, salt_g, width_cm, cause }
+}
+
+// The hopper's gate shuts as the truck halts, so no salt is spilled. The belt has to start again
+// from rest.
+pub fn Truck.stop(edit self) {
+  claim identical(self, Truck { ..old self, kmh: none, feed: 0, rpm: 0 })
+
+  @kmh = none
+  @feed = 0
+  @rpm = 0
+}

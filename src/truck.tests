@@ -1,0 +1,85 @@
+import ./record { Tally }
+import ./samples { road }
+
+fn truck_on(stretches: [Stretch], salt_g: Load = 1_000_000) -> Truck {
+  Truck.new(Route.new(stretches), salt_g)
+}
+
+fn Truck.doses(self, from: Int = 0) -> List<Int> {
+  @record.meters[from..].map(meter => Int(meter.salt_g))
+}
+
+fn Truck.causes(self, from: Int = 0) -> List<Cause?> {
+  var causes = @record.meters[from..].map(meter => meter.cause)
+  causes.dedup()
+  causes
+}
+
+// At 36 km/h, the belt gains 10 g a meter with each meter.
+test "the first meters are undertreated while the belt gets going" {
+  var truck = truck_on([road(100)])
+  truck.drive(36, 100)
+  expect truck.doses()[..3] == [10, 20, 30]
+  expect truck.causes() == [:belt_lagging, none]
+  expect truck.record.tally == Tally { treated_m: 87, undertreated_m: 13, salt_g: 13_090 }
+  expect truck.salt_left_g == 986_910
+}
+
+test "the belt follows a gentle change of speed, and lags behind a sharp one" {
+  var truck = truck_on([road(1_000)])
+  truck.drive(36, 100)
+  for kmh in 37..=50 { truck.drive(kmh, 1) }
+  expect truck.causes(from: 100) == [none]
+
+  truck.drive(90, 100)
+  expect truck.causes(from: 114) == [:belt_lagging, none]
+}
+
+test "sharp braking wastes salt" {
+  var truck = truck_on([road(1_000)])
+  truck.drive(72, 100)
+  truck.drive(36, 100)
+  expect truck.doses(from: 100)[..3] == [270, 260, 250]
+  expect truck.causes(from: 100) == [none]
+}
+
+test "the belt's limit is exact" {
+  var truck = truck_on([road(1_000, 1_000, 40)])
+  truck.drive(36, 100)
+  expect truck.causes(from: 39) == [none]
+
+  truck.drive(37, 100)
+  expect truck.causes(from: 100) == [:too_fast_for_belt]
+}
+
+test "the right weight on too narrow a strip is undertreated" {
+  var truck = truck_on([road(1_000, 1_200, 5)])
+  truck.drive(50, 100)
+  truck.drive(51, 100)
+  expect truck.causes() == [:belt_lagging, none, :too_fast_for_spinner]
+  expect truck.record.meters[199].verdict() == :undertreated
+}
+
+test "the hopper gives its last gram, and the rest is skipped" {
+  var truck = truck_on([road(5)], salt_g: 281)
+  truck.drive(9, 5)
+  expect truck.doses() == [140, 140, 1, 0, 0]
+  expect truck.causes() == [none, :hopper_empty]
+  expect truck.record.tally == Tally { treated_m: 2, undertreated_m: 1, skipped_m: 2, salt_g: 281 }
+}
+
+test "after a stop, the belt starts from rest" {
+  var truck = truck_on([road(1_000)])
+  truck.drive(36, 100)
+  truck.stop()
+  truck.drive(36, 2)
+  expect truck.doses(from: 100) == [10, 20]
+}
+
+test "the truck can't drive past the end of its route" {
+  var truck = truck_on([road(10)])
+  expect truck.drive(36, 11) fails PastEnd {}
+  truck.drive(36, 10)
+  expect truck.drive(36, 1) fails PastEnd {}
+  expect truck.record.driven_m() == 10
+}
