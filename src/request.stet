@@ -1,0 +1,63 @@
+// Reads the one line of words that a datagram holds.
+import ./machine { Speed }
+import ./route { Distance }
+
+pub const max_datagram_size = 512
+
+pub type Caller = Text where 1 <= it.size <= 64
+
+// Any JSON reader can hold a number of this size exactly.
+pub type OrderNumber = Int where 1 <= it <= 1_000_000_000_000
+
+pub type Action = drive(kmh: Speed, distance_m: Distance) | stop
+
+// Each caller numbers its orders from 1, so that a repeated datagram can be recognized.
+pub data Order { caller: Caller, number: OrderNumber, action: Action }
+
+pub type Request = order(Order) | status
+
+pub table Invalid | message: Str {
+  request         | "expected status, or CALLER NUMBER ACTION"
+  action          | "expected drive KMH METERS, or stop"
+  caller          | "CALLER has to be 1 to 64 bytes"
+  order_number    | "NUMBER has to be 1 to 1000000000000"
+  speed           | "KMH has to be 1 to 200"
+  distance        | "METERS has to be 1 to 1000000"
+}
+
+// Returns none for a datagram that should get no reply: anything but text that begins with an ASCII
+// letter. No reply begins with one, so two of these servers can't be set answering each other.
+pub fn parse(datagram: [u8]) -> Request? fails Invalid {
+  if not (try datagram.first()).is_letter() { return none }
+
+  words = (try datagram.utf8()).words().list()
+  match words {
+    ["status"] => :status
+    [caller, number, _, ..] => :order(Order {
+      caller: Caller.of(caller) else fail :caller,
+      number: OrderNumber.of(whole_number(number, :order_number)) else fail :order_number,
+      action: parse_action(words[2..]),
+    })
+    else => fail :request
+  }
+}
+
+fn parse_action(words: [Str]) -> Action fails Invalid {
+  match words {
+    ["drive", kmh, meters] => :drive(parse_speed(kmh), parse_distance(meters))
+    ["stop"] => :stop
+    else => fail :action
+  }
+}
+
+fn parse_speed(word: Str) -> Speed fails Invalid {
+  Speed.of(whole_number(word, :speed)) else fail :speed
+}
+
+fn parse_distance(word: Str) -> Distance fails Invalid {
+  Distance.of(whole_number(word, :distance)) else fail :distance
+}
+
+fn whole_number(word: Str, otherwise: Invalid) -> Int fails Invalid {
+  word.parse_digits(10) else fail otherwise
+}

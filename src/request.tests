@@ -1,0 +1,32 @@
+fn action_of(line: Str) -> Action? {
+  :order(order) = try parse("ann 1 {line}") else return none
+  order.action
+}
+
+expect parse("status") == :status
+expect parse("status \r\n") == :status
+expect parse("siân  7 stop\n") == :order(Order { caller: "siân", number: 7, action: :stop })
+expect action_of("drive 1 1") == :drive(1, 1)
+expect action_of("drive 200 1000000") == :drive(200, 1_000_000)
+
+test "a request that can't be read is told what's wrong" {
+  expect parse("Status") fails :request
+  expect parse("ann 1") fails :request
+  expect parse("{"a".repeat(65)} 1 stop") fails :caller
+  expect parse("ann {each("0", "x", "1000000000001")} stop") fails :order_number
+  expect action_of(each("fly", "drive 40", "drive 40 1 1", "stop now")) fails :action
+}
+
+test "a number has to be whole and in range" {
+  bad = each("0", "-1", "+1", "1.5", "1000001", "99999999999999999999")
+  expect action_of("drive {bad} 1") fails :speed
+  expect action_of("drive 1 {bad}") fails :distance
+  expect action_of("drive 201 1") fails :speed
+}
+
+test "what isn't meant for this server is ignored" {
+  expect parse("") is none
+  expect parse(`{"type":"invalid"}`) is none
+  expect parse([0, 1, 0, 0]) is none
+  expect parse(['a', 0xff]) is none
+}
