@@ -1,4 +1,4 @@
-// gritter --port PORT --route FILE
+// gritter --port PORT --route FILE --salt-g GRAMS
 //
 // Plays one gritting truck's spreader over UDP. It listens only on this machine, since nobody signs
 // in, and since its replies are larger than its requests and could be used to flood someone else.
@@ -10,26 +10,32 @@ import net
 import serving
 import settings
 import tasks
+import ./dispatcher { Dispatcher }
+import ./request { max_datagram_size }
 import ./route { Route, Stretch }
+import ./truck { Load, Truck }
 
 const host: Host = "127.0.0.1"
-const max_datagram_size = 512
 
 // Plays one gritting truck's spreader, for callers on this machine.
 data Options is cli.Cli {
   port: net.Port,   // the UDP port to listen on
   route: cli.File,  // a JSON list of the stretches to treat
+  salt_g: Load,     // the grams of salt in the hopper
 }
 
 // Answers one datagram at a time. Returns true if it was told to stop, and false if the socket
 // failed.
-fn serve(socket: net.Socket, route: Route) -> Bool {
+fn serve(socket: net.Socket, take truck: Truck) -> Bool {
+  var dispatcher = Dispatcher.new(truck)
   loop {
     var datagram = List<u8>()
     match Udp.receive(socket, edit datagram, max_datagram_size) {
       :ok(_, sender) => {
-        if datagram.trim() != "status".bytes { continue }
-        _ = Udp.reply(socket, sender, json.object().put("route_m", route.length_m).finish())
+        reply = dispatcher.answer(datagram) else continue
+
+        // If the reply is lost, the caller asks again.
+        _ = Udp.reply(socket, sender, "{json.encode(reply)}\n")
       }
       :refused | :timed_out => {}
       :closed | :canceled | :malformed => return tasks.is_canceled()
@@ -44,11 +50,12 @@ fn main() -> u8 {
   }
 
   route = Route.new(stretches) catch e { return io.report(2, "gritter: {e}") }
+  truck = Truck.new(route, options.salt_g)
 
   _serving = serving.begin()
   socket = net.listen_udp(host, options.port) catch e { return io.report(2, "gritter: {e}") }
   Console.line("ready")
   was_told_to_stop =
-    tasks.cancel_when(() => serve(socket, route), () => { _ = Signal.wait_for_term() })
+    tasks.cancel_when(() => serve(socket, truck), () => { _ = Signal.wait_for_term() })
   if was_told_to_stop { 0 } else { io.report(1, "gritter: the socket failed") }
 }

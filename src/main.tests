@@ -1,5 +1,8 @@
 // These tests run the real main on a simulated network and clock.
+import json
+import tasks
 import server/scenarios { checkpoint, run_command, send_sigterm, udp_connect_to, write_bytes }
+import ./status { Status }
 
 with scenarios
 
@@ -11,7 +14,7 @@ const valley_and_pass = """
   ]
   """
 
-const arguments = "--port 8090 --route route.json"
+const arguments = "--port 8090 --route route.json --salt-g 200000"
 
 fn with_server(scenario: fn()) {
   scenarios.run(
@@ -28,8 +31,45 @@ fn send(request: Str, socket: Str = "client") -> Text {
   write_bytes(socket, request, 1s).bytes().utf8_lossy()
 }
 
-test "the status gives the route's length" {
-  with_server(() => { expect send("status\n") == `{"route_m":1000}` })
+fn status() -> Status { json.decode<Status>(send("status")) }
+
+test "an order is answered with the state of the trip" {
+  with_server(() => {
+    expect send("ann 1 drive 36 100\n")
+      == `{"type":"done","caller":"ann","number":1,"status":{"route_m":1000,"driven_m":100,`
+        + `"treated_m":87,"undertreated_m":13,"skipped_m":0,`
+        + `"kmh":36,"belt_g_per_s":1400,"spinner_rpm":844,`
+        + `"salt_loaded_g":200000,"salt_spread_g":13090,"salt_left_g":186910`
+        + "}}\n"
+
+    _ = send("ann 2 stop")
+    expect status() is Status { driven_m: 100, kmh: 0, belt_g_per_s: 0, spinner_rpm: 0, .. }
+  })
+}
+
+test "a mistake is explained, and noise is ignored" {
+  with_server(() => {
+    expect send("ann 2 stop").trim()
+      == `{"type":"refused","caller":"ann","number":2,"reason":"out_of_order","next_number":1}`
+
+    invalid = send("ann 1 drive 0 100")
+    expect invalid.trim() == `{"type":"invalid","message":"KMH has to be 1 to 200"}`
+    expect send(invalid) == ""
+    expect send("ann 1 drive 36 100".pad_end(513)) == ""
+    expect status().driven_m == 0
+  })
+}
+
+test "callers who drive at once, and repeat themselves, have each order carried out once" {
+  with_server(() => {
+    _ = simulate(only: [], () => tasks.map_index(6, i => {
+      for number in 1..=2 {
+        _ = send("caller{i / 2} {number} drive 36 10", socket: "socket{i}")
+      }
+    }))
+
+    expect status().driven_m == 60
+  })
 }
 
 test "a bad route is refused at the start, with the reason" {

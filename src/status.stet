@@ -1,0 +1,42 @@
+// The state of the trip, as callers see it.
+import json { Json }
+import ./truck { Truck }
+
+pub data Status is Json {
+  route_m: Int,
+  driven_m: Int,
+  treated_m: Int,
+  undertreated_m: Int,
+  skipped_m: Int,
+  kmh: Int,
+  belt_g_per_s: Int,
+  spinner_rpm: Int,
+  salt_loaded_g: Int,
+  salt_spread_g: Int,
+  salt_left_g: Int,
+}
+
+pub fn Status.of(truck: Truck) -> Status {
+  claim result.treated_m + result.undertreated_m + result.skipped_m == result.driven_m
+  claim result.driven_m == truck.record.meters.size
+  claim result.treated_m == truck.record.meters.count(meter => meter.verdict() is :treated)
+  claim result.skipped_m == truck.record.meters.count(meter => meter.verdict() is :skipped)
+
+  claim result.salt_spread_g + result.salt_left_g == result.salt_loaded_g
+  claim result.salt_loaded_g == truck.salt_loaded_g and result.salt_left_g == truck.salt_left_g
+
+  tally = truck.record.tally
+  Status {
+    route_m: truck.route.length_m,
+    driven_m: truck.record.driven_m(),
+    treated_m: tally.treated_m,
+    undertreated_m: tally.undertreated_m,
+    skipped_m: tally.skipped_m,
+    kmh: if truck.kmh is some(kmh) { kmh } else { 0 },
+    belt_g_per_s: truck.feed,
+    spinner_rpm: truck.rpm,
+    salt_loaded_g: truck.salt_loaded_g,
+    salt_spread_g: tally.salt_g,
+    salt_left_g: truck.salt_left_g,
+  }
+}
