@@ -19,6 +19,9 @@ pub type Rpm = Int where 0 <= it <= max_rpm
 // The grams that fall on one meter. The most is from a full belt at 1 km/h.
 pub type Dose = Int where 0 <= it <= 14_400
 
+// How much of the chute between the belt and the spinner is blocked, in percent.
+pub type Blockage = Int where 0 <= it <= 100
+
 // Whether a stretch asks for more grams a second than the belt can carry.
 pub spec fn is_too_fast_for_belt(stretch: Stretch, kmh: Int) -> Bool {
   grams_an_hour = kmh * 1_000 * stretch.width_cm * stretch.salt_g_per_m2 / 100
@@ -30,6 +33,13 @@ pub fn dose(feed: Feed, kmh: Speed) -> Dose {
   claim result * kmh * 1_000 <= feed * 3_600 < (result + 1) * kmh * 1_000
 
   feed * 18 / (5 * kmh)
+}
+
+// The part of a dose that gets past a blockage. The rest falls back into the hopper.
+pub fn past_blockage(carried_g: Dose, blockage: Blockage) -> Dose {
+  claim result <= carried_g
+
+  carried_g * (100 - blockage) / 100
 }
 
 // The slowest feed that puts these grams on each meter, or the belt's limit if none does.

@@ -38,12 +38,24 @@ test "an order is answered with the state of the trip" {
     expect send("ann 1 drive 36 100\n")
       == `{"type":"done","caller":"ann","number":1,"status":{"route_m":1000,"driven_m":100,`
         + `"treated_m":87,"undertreated_m":13,"skipped_m":0,`
-        + `"kmh":36,"belt_g_per_s":1400,"spinner_rpm":844,`
+        + `"kmh":36,"belt_g_per_s":1400,"spinner_rpm":844,"blocked_percent":0,`
         + `"salt_loaded_g":200000,"salt_spread_g":13090,"salt_left_g":186910`
         + "}}\n"
 
     _ = send("ann 2 stop")
     expect status() is Status { driven_m: 100, kmh: 0, belt_g_per_s: 0, spinner_rpm: 0, .. }
+  })
+}
+
+test "a caller can block the chute and clear it" {
+  with_server(() => {
+    _ = send("ann 1 block 100")
+    _ = send("ann 2 drive 36 100")
+    expect status() is Status { blocked_percent: 100, skipped_m: 100, salt_spread_g: 0, .. }
+
+    _ = send("ann 3 clear")
+    _ = send("ann 4 drive 36 100")
+    expect status() is Status { blocked_percent: 0, skipped_m: 100, treated_m: 100, .. }
   })
 }
 

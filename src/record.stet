@@ -7,7 +7,7 @@ pub type Verdict = treated | undertreated | skipped
 pub Verdict is Json
 
 // Why a meter wasn't treated.
-pub type Cause = hopper_empty | too_fast_for_belt | belt_lagging | too_fast_for_spinner
+pub type Cause = hopper_empty | blocked | too_fast_for_belt | belt_lagging | too_fast_for_spinner
 pub Cause is Json
 
 // `cause` is none if the meter was treated.

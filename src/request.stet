@@ -1,5 +1,5 @@
 // Reads the one line of words that a datagram holds.
-import ./machine { Speed }
+import ./machine { Blockage, Speed }
 import ./route { Distance }
 
 pub const max_datagram_size = 512
@@ -9,7 +9,7 @@ pub type Caller = Text where 1 <= it.size <= 64
 // Any JSON reader can hold a number of this size exactly.
 pub type OrderNumber = Int where 1 <= it <= 1_000_000_000_000
 
-pub type Action = drive(kmh: Speed, distance_m: Distance) | stop
+pub type Action = drive(kmh: Speed, distance_m: Distance) | stop | set_blockage(Blockage)
 
 // Each caller numbers its orders from 1, so that a repeated datagram can be recognized.
 pub data Order { caller: Caller, number: OrderNumber, action: Action }
@@ -18,11 +18,12 @@ pub type Request = order(Order) | status
 
 pub table Invalid | message: Str {
   request         | "expected status, or CALLER NUMBER ACTION"
-  action          | "expected drive KMH METERS, or stop"
+  action          | "expected drive KMH METERS, stop, block PERCENT or clear"
   caller          | "CALLER has to be 1 to 64 bytes"
   order_number    | "NUMBER has to be 1 to 1000000000000"
   speed           | "KMH has to be 1 to 200"
   distance        | "METERS has to be 1 to 1000000"
+  blockage        | "PERCENT has to be 0 to 100"
 }
 
 // Returns none for a datagram that should get no reply: anything but text that begins with an ASCII
@@ -46,6 +47,8 @@ fn parse_action(words: [Str]) -> Action fails Invalid {
   match words {
     ["drive", kmh, meters] => :drive(parse_speed(kmh), parse_distance(meters))
     ["stop"] => :stop
+    ["block", percent] => :set_blockage(parse_blockage(percent))
+    ["clear"] => :set_blockage(0)
     else => fail :action
   }
 }
@@ -56,6 +59,10 @@ fn parse_speed(word: Str) -> Speed fails Invalid {
 
 fn parse_distance(word: Str) -> Distance fails Invalid {
   Distance.of(whole_number(word, :distance)) else fail :distance
+}
+
+fn parse_blockage(word: Str) -> Blockage fails Invalid {
+  Blockage.of(whole_number(word, :blockage)) else fail :blockage
 }
 
 fn whole_number(word: Str, otherwise: Invalid) -> Int fails Invalid {

@@ -8,6 +8,8 @@ expect parse("status \r\n") == :status
 expect parse("siân  7 stop\n") == :order(Order { caller: "siân", number: 7, action: :stop })
 expect action_of("drive 1 1") == :drive(1, 1)
 expect action_of("drive 200 1000000") == :drive(200, 1_000_000)
+expect action_of("block 100") == :set_blockage(100)
+expect action_of("clear") == :set_blockage(0)
 
 test "a request that can't be read is told what's wrong" {
   expect parse("Status") fails :request
@@ -22,6 +24,7 @@ test "a number has to be whole and in range" {
   expect action_of("drive {bad} 1") fails :speed
   expect action_of("drive 1 {bad}") fails :distance
   expect action_of("drive 201 1") fails :speed
+  expect action_of("block 101") fails :blockage
 }
 
 test "what isn't meant for this server is ignored" {

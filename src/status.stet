@@ -11,6 +11,7 @@ pub data Status is Json {
   kmh: Int,
   belt_g_per_s: Int,
   spinner_rpm: Int,
+  blocked_percent: Int,
   salt_loaded_g: Int,
   salt_spread_g: Int,
   salt_left_g: Int,
@@ -35,6 +36,7 @@ pub fn Status.of(truck: Truck) -> Status {
     kmh: if truck.kmh is some(kmh) { kmh } else { 0 },
     belt_g_per_s: truck.feed,
     spinner_rpm: truck.rpm,
+    blocked_percent: truck.blockage,
     salt_loaded_g: truck.salt_loaded_g,
     salt_spread_g: tally.salt_g,
     salt_left_g: truck.salt_left_g,

@@ -1,7 +1,7 @@
 // The truck on its route. Every change to the trip goes through this module.
-import ./machine { Dose, Feed, Rpm, Speed, is_too_fast_for_belt, max_feed }
+import ./machine { Blockage, Dose, Feed, Rpm, Speed, is_too_fast_for_belt, max_feed }
 import ./record { Cause, Meter, Record }
-import ./route { Distance, Route, Stretch }
+import ./route { Distance, Route, Stretch, Width }
 
 // What a hopper holds, in grams.
 pub type Load = Int where 0 <= it <= 1_000_000_000
@@ -14,6 +14,7 @@ pub type Truck {
   pub readonly kmh: Speed? = none,  // none while the truck is standing
   pub readonly feed: Feed = 0,
   pub readonly rpm: Rpm = 0,
+  pub readonly blockage: Blockage = 0,
 }
   claim @record.meters.size <= @route.length_m
 
@@ -78,7 +79,7 @@ fn Truck.drive_meter(edit self, kmh: Speed) {
   setting = machine.feed_for(u32(@route.legs[index].stretch.need_g()), kmh)
   feed = machine.next_feed(@feed, setting, kmh)
   throw = machine.throw_for(@route.legs[index].stretch.width_cm, kmh)
-  meter = spread(@route.legs[index].stretch, kmh, feed, throw.width_cm, @salt_left_g)
+  meter = @spread(@route.legs[index].stretch, kmh, feed, throw.width_cm)
 
   @record.add(meter)
   @salt_left_g -= meter.salt_g
@@ -88,23 +89,19 @@ fn Truck.drive_meter(edit self, kmh: Speed) {
 }
 
 // Works out what falls on one meter, and judges the meter by that alone.
-fn spread(
-  stretch: Stretch,
-  kmh: Speed,
-  feed: Feed,
-  width_cm: route.Width,
-  hopper_g: Load,
-) -> Meter {
+fn Truck.spread(self, stretch: Stretch, kmh: Speed, feed: Feed, width_cm: Width) -> Meter {
   require width_cm <= stretch.width_cm
-  claim result.kmh == kmh and result.salt_g <= hopper_g
+  claim result.kmh == kmh and result.salt_g <= @salt_left_g
   claim is_fairly_judged(result, stretch)
 
   need_g = stretch.need_g()
-  salt_g: Dose = min(machine.dose(feed, kmh), hopper_g)
+  salt_g: Dose = min(machine.past_blockage(machine.dose(feed, kmh), @blockage), @salt_left_g)
   cause: Cause? = if salt_g >= need_g {
     if width_cm < stretch.width_cm { :too_fast_for_spinner } else { none }
-  } else if hopper_g < need_g {
+  } else if @salt_left_g < need_g {
     :hopper_empty
+  } else if @blockage > 0 {
+    :blocked
   } else if machine.dose(max_feed, kmh) < need_g {
     :too_fast_for_belt
   } else {
@@ -122,4 +119,11 @@ pub fn Truck.stop(edit self) {
   @kmh = none
   @feed = 0
   @rpm = 0
+}
+
+// The controller doesn't speed up the belt to make up for a blockage, which would pack the chute.
+pub fn Truck.set_blockage(edit self, blockage: Blockage) {
+  claim identical(self, Truck { ..old self, blockage })
+
+  @blockage = blockage
 }

@@ -83,3 +83,18 @@ test "the truck can't drive past the end of its route" {
   expect truck.drive(36, 1) fails PastEnd {}
   expect truck.record.driven_m() == 10
 }
+
+test "a blockage holds salt back in the hopper until it's cleared" {
+  var truck = truck_on([road(1_000)])
+  truck.drive(36, 100)
+  before_g = truck.salt_left_g
+  for blockage in [1, 50, 100, 0] {
+    truck.set_blockage(blockage)
+    truck.drive(36, 1)
+  }
+
+  expect truck.doses(from: 100) == [138, 70, 0, 140]
+  expect truck.causes(from: 100) == [:blocked, none]
+  expect truck.record.tally.skipped_m == 1
+  expect truck.salt_left_g == before_g - 348
+}
