@@ -85,6 +85,7 @@ fn carry_out(edit truck: Truck, action: Action) fails PastEnd {
   match action {
     :drive(kmh, distance_m) => truck.drive(kmh, distance_m)
     :stop => truck.stop()
+    :burst(distance_m) => truck.burst(distance_m)
     :set_blockage(blockage) => truck.set_blockage(blockage)
   }
 }

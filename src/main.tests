@@ -38,7 +38,7 @@ test "an order is answered with the state of the trip" {
     expect send("ann 1 drive 36 100\n")
       == `{"type":"done","caller":"ann","number":1,"status":{"route_m":1000,"driven_m":100,`
         + `"treated_m":87,"undertreated_m":13,"skipped_m":0,`
-        + `"kmh":36,"belt_g_per_s":1400,"spinner_rpm":844,"blocked_percent":0,`
+        + `"kmh":36,"belt_g_per_s":1400,"spinner_rpm":844,"blocked_percent":0,"burst_left_m":0,`
         + `"salt_loaded_g":200000,"salt_spread_g":13090,"salt_left_g":186910`
         + "}}\n"
 
@@ -56,6 +56,14 @@ test "a caller can block the chute and clear it" {
     _ = send("ann 3 clear")
     _ = send("ann 4 drive 36 100")
     expect status() is Status { blocked_percent: 0, skipped_m: 100, treated_m: 100, .. }
+  })
+}
+
+test "a caller can order a burst" {
+  with_server(() => {
+    _ = send("ann 1 burst 50")
+    _ = send("ann 2 drive 36 30")
+    expect status() is Status { burst_left_m: 20, belt_g_per_s: 2_800, .. }
   })
 }
 

@@ -9,7 +9,11 @@ pub type Caller = Text where 1 <= it.size <= 64
 // Any JSON reader can hold a number of this size exactly.
 pub type OrderNumber = Int where 1 <= it <= 1_000_000_000_000
 
-pub type Action = drive(kmh: Speed, distance_m: Distance) | stop | set_blockage(Blockage)
+pub type Action =
+  | drive(kmh: Speed, distance_m: Distance)
+  | stop
+  | burst(Distance)
+  | set_blockage(Blockage)
 
 // Each caller numbers its orders from 1, so that a repeated datagram can be recognized.
 pub data Order { caller: Caller, number: OrderNumber, action: Action }
@@ -18,7 +22,7 @@ pub type Request = order(Order) | status
 
 pub table Invalid | message: Str {
   request         | "expected status, or CALLER NUMBER ACTION"
-  action          | "expected drive KMH METERS, stop, block PERCENT or clear"
+  action          | "expected drive KMH METERS, stop, burst METERS, block PERCENT or clear"
   caller          | "CALLER has to be 1 to 64 bytes"
   order_number    | "NUMBER has to be 1 to 1000000000000"
   speed           | "KMH has to be 1 to 200"
@@ -47,6 +51,7 @@ fn parse_action(words: [Str]) -> Action fails Invalid {
   match words {
     ["drive", kmh, meters] => :drive(parse_speed(kmh), parse_distance(meters))
     ["stop"] => :stop
+    ["burst", meters] => :burst(parse_distance(meters))
     ["block", percent] => :set_blockage(parse_blockage(percent))
     ["clear"] => :set_blockage(0)
     else => fail :action

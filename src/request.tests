@@ -8,6 +8,7 @@ expect parse("status \r\n") == :status
 expect parse("siân  7 stop\n") == :order(Order { caller: "siân", number: 7, action: :stop })
 expect action_of("drive 1 1") == :drive(1, 1)
 expect action_of("drive 200 1000000") == :drive(200, 1_000_000)
+expect action_of("burst 50") == :burst(50)
 expect action_of("block 100") == :set_blockage(100)
 expect action_of("clear") == :set_blockage(0)
 
@@ -23,6 +24,7 @@ test "a number has to be whole and in range" {
   bad = each("0", "-1", "+1", "1.5", "1000001", "99999999999999999999")
   expect action_of("drive {bad} 1") fails :speed
   expect action_of("drive 1 {bad}") fails :distance
+  expect action_of("burst {bad}") fails :distance
   expect action_of("drive 201 1") fails :speed
   expect action_of("block 101") fails :blockage
 }

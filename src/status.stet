@@ -12,6 +12,7 @@ pub data Status is Json {
   belt_g_per_s: Int,
   spinner_rpm: Int,
   blocked_percent: Int,
+  burst_left_m: Int,
   salt_loaded_g: Int,
   salt_spread_g: Int,
   salt_left_g: Int,
@@ -37,6 +38,7 @@ pub fn Status.of(truck: Truck) -> Status {
     belt_g_per_s: truck.feed,
     spinner_rpm: truck.rpm,
     blocked_percent: truck.blockage,
+    burst_left_m: truck.burst_left_m(),
     salt_loaded_g: truck.salt_loaded_g,
     salt_spread_g: tally.salt_g,
     salt_left_g: truck.salt_left_g,

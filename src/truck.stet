@@ -1,7 +1,8 @@
 // The truck on its route. Every change to the trip goes through this module.
+import ./control
 import ./machine { Blockage, Dose, Feed, Rpm, Speed, is_too_fast_for_belt, max_feed }
 import ./record { Cause, Meter, Record }
-import ./route { Distance, Route, Stretch, Width }
+import ./route { Distance, Position, Route, Stretch, Width }
 
 // What a hopper holds, in grams.
 pub type Load = Int where 0 <= it <= 1_000_000_000
@@ -15,6 +16,7 @@ pub type Truck {
   pub readonly feed: Feed = 0,
   pub readonly rpm: Rpm = 0,
   pub readonly blockage: Blockage = 0,
+  pub readonly burst_end: Position = 0,  // the first meter after the latest burst
 }
   claim @record.meters.size <= @route.length_m
 
@@ -76,7 +78,7 @@ fn Truck.drive_meter(edit self, kmh: Speed) {
   claim @record.meters[@record.meters.size - 1].kmh == kmh
 
   index = @route.index_at(@record.driven_m())
-  setting = machine.feed_for(u32(@route.legs[index].stretch.need_g()), kmh)
+  setting = control.belt_setting(@route, index, @record.driven_m(), @burst_end, kmh)
   feed = machine.next_feed(@feed, setting, kmh)
   throw = machine.throw_for(@route.legs[index].stretch.width_cm, kmh)
   meter = @spread(@route.legs[index].stretch, kmh, feed, throw.width_cm)
@@ -127,3 +129,13 @@ pub fn Truck.set_blockage(edit self, blockage: Blockage) {
 
   @blockage = blockage
 }
+
+// Orders extra salt for the next meters, as far as the route goes. It never cuts a burst short.
+pub fn Truck.burst(edit self, distance_m: Distance) {
+  claim identical(self, Truck { ..old self, burst_end: @burst_end })
+  claim @burst_left_m() == max((old self).burst_left_m(), min(distance_m, @left_m()))
+
+  @burst_end = max(@burst_end, min(@record.driven_m() + distance_m, @route.length_m))
+}
+
+pub fn Truck.burst_left_m(self) -> Int { max(@burst_end - @record.driven_m(), 0) }

@@ -98,3 +98,36 @@ test "a blockage holds salt back in the hopper until it's cleared" {
   expect truck.record.tally.skipped_m == 1
   expect truck.salt_left_g == before_g - 348
 }
+
+test "a burst doubles the salt, as fast as the belt can follow" {
+  var truck = truck_on([road(1_000)])
+  truck.drive(9, 100)
+  truck.burst(3)
+  truck.drive(9, 5)
+  expect truck.doses(from: 100) == [280, 280, 280, 140, 140]
+
+  truck.drive(36, 95)
+  truck.burst(3)
+  truck.drive(36, 7)
+  expect truck.doses(from: 200) == [150, 160, 170, 160, 150, 140, 140]
+}
+
+test "a burst that's more than the belt can carry still treats the road" {
+  var truck = truck_on([road(1_000)])
+  truck.drive(72, 100)
+  truck.burst(100)
+  truck.drive(72, 100)
+  expect truck.doses().last() == 200
+  expect truck.causes(from: 100) == [none]
+}
+
+test "bursts overlap, and end with the route" {
+  var truck = truck_on([road(1_000)])
+  truck.burst(100)
+  truck.drive(36, 40)
+  truck.burst(10)
+  expect truck.burst_left_m() == 60
+
+  truck.burst(5_000)
+  expect truck.burst_left_m() == 960
+}
