@@ -1,5 +1,5 @@
 // Decides where to set the belt.
-import ./machine { Feed, Speed }
+import ./machine { Feed, Speed, max_feed }
 import ./route { Position, Route, Stretch }
 
 const burst_factor = 2
@@ -12,7 +12,8 @@ pub fn aim_g(stretch: Stretch, meter: Position, burst_end: Position) -> u32 {
   u32(if meter < burst_end { burst_factor * stretch.need_g() } else { stretch.need_g() })
 }
 
-// The belt's setting for a meter of the leg at `index`.
+// The belt's setting for a meter of the leg at `index`. Since the belt lags, it's sped up ahead of
+// a heavier stretch, as late as will still treat that stretch's first meter.
 pub fn belt_setting(
   route: Route,
   index: Size,
@@ -21,6 +22,16 @@ pub fn belt_setting(
   kmh: Speed,
 ) -> Feed {
   require index < route.legs.size
+  require route.legs[index].start <= meter < route.legs[index].end
 
-  machine.feed_for(aim_g(route.legs[index].stretch, meter, burst_end), kmh)
+  var setting = machine.feed_for(aim_g(route.legs[index].stretch, meter, burst_end), kmh)
+  for ahead in route.legs[index + 1..] {
+    gain = (ahead.start - meter) * machine.feed_change_per_meter(kmh)
+    if setting + gain >= max_feed { break }  // There's time to reach any feed from here on.
+
+    needed = machine.feed_for(aim_g(ahead.stretch, ahead.start, burst_end), kmh)
+    setting = max(setting, needed - gain)
+  }
+
+  setting
 }
