@@ -1,7 +1,9 @@
 import ./route { Route }
 import ./samples { road }
 
-fn dispatcher() -> Dispatcher { Dispatcher.new(Truck.new(Route.new([road(1_000)]), 500_000)) }
+fn dispatcher() -> Dispatcher {
+  Dispatcher.new(Truck.new(Route.new([road(1_000)]), 500_000, 0))
+}
 
 test "a repeated order gets its first reply, and isn't carried out again" {
   var server = dispatcher()

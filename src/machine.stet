@@ -6,6 +6,7 @@ import ./route { Stretch, Width }
 pub const max_feed = 4_000  // grams a second
 const feed_change_per_second = 1_000
 const max_rpm = 1_400
+const salt_g_per_brine_ml = 3
 
 // Each rpm throws the salt 1 cm wider, and the slipstream takes back this many for each km/h.
 const slipstream_cm_per_kmh = 4
@@ -16,7 +17,8 @@ pub type Speed = Int where 1 <= it <= 200
 pub type Feed = Int where 0 <= it <= max_feed
 pub type Rpm = Int where 0 <= it <= max_rpm
 
-// The grams that fall on one meter. The most is from a full belt at 1 km/h.
+// The grams of salt, or milliliters of brine, that fall on one meter. The most is from a full belt
+// at 1 km/h.
 pub type Dose = Int where 0 <= it <= 14_400
 
 // How much of the chute between the belt and the spinner is blocked, in percent.
@@ -41,6 +43,9 @@ pub fn past_blockage(carried_g: Dose, blockage: Blockage) -> Dose {
 
   carried_g * (100 - blockage) / 100
 }
+
+// The milliliters of brine that wet a dose of salt on its way to the spinner.
+pub fn brine_for(salt_g: Dose) -> Dose { salt_g.ceil_div(salt_g_per_brine_ml) }
 
 // The slowest feed that puts these grams on each meter, or the belt's limit if none does.
 pub fn feed_for(grams: u32, kmh: Speed) -> Feed {

@@ -1,4 +1,4 @@
-// gritter --port PORT --route FILE --salt-g GRAMS
+// gritter --port PORT --route FILE --salt-g GRAMS --brine-ml MILLILITERS
 //
 // Plays one gritting truck's spreader over UDP. It listens only on this machine, since nobody signs
 // in, and since its replies are larger than its requests and could be used to flood someone else.
@@ -22,6 +22,7 @@ data Options is cli.Cli {
   port: net.Port,   // the UDP port to listen on
   route: cli.File,  // a JSON list of the stretches to treat
   salt_g: Load,     // the grams of salt in the hopper
+  brine_ml: Load,   // the milliliters of brine in the tank
 }
 
 // Answers one datagram at a time. Returns true if it was told to stop, and false if the socket
@@ -50,7 +51,7 @@ fn main() -> u8 {
   }
 
   route = Route.new(stretches) catch e { return io.report(2, "gritter: {e}") }
-  truck = Truck.new(route, options.salt_g)
+  truck = Truck.new(route, options.salt_g, options.brine_ml)
 
   _serving = serving.begin()
   socket = net.listen_udp(host, options.port) catch e { return io.report(2, "gritter: {e}") }

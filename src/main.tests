@@ -14,7 +14,7 @@ const valley_and_pass = """
   ]
   """
 
-const arguments = "--port 8090 --route route.json --salt-g 200000"
+const arguments = "--port 8090 --route route.json --salt-g 200000 --brine-ml 50000"
 
 fn with_server(scenario: fn()) {
   scenarios.run(
@@ -39,7 +39,8 @@ test "an order is answered with the state of the trip" {
       == `{"type":"done","caller":"ann","number":1,"status":{"route_m":1000,"driven_m":100,`
         + `"treated_m":87,"undertreated_m":13,"skipped_m":0,`
         + `"kmh":36,"belt_g_per_s":1400,"spinner_rpm":844,"blocked_percent":0,"burst_left_m":0,`
-        + `"salt_loaded_g":200000,"salt_spread_g":13090,"salt_left_g":186910`
+        + `"salt_loaded_g":200000,"salt_spread_g":13090,"salt_left_g":186910,`
+        + `"brine_loaded_ml":50000,"brine_sprayed_ml":4397,"brine_left_ml":45603`
         + "}}\n"
 
     _ = send("ann 2 stop")

@@ -11,7 +11,7 @@ pub type Cause = hopper_empty | blocked | too_fast_for_belt | belt_lagging | too
 pub Cause is Json
 
 // `cause` is none if the meter was treated.
-pub data Meter { kmh: Speed, salt_g: Dose, width_cm: Width, cause: Cause? }
+pub data Meter { kmh: Speed, salt_g: Dose, brine_ml: Dose, width_cm: Width, cause: Cause? }
 
 pub fn Meter.verdict(self) -> Verdict {
   if @cause is none { :treated } else if @salt_g > 0 { :undertreated } else { :skipped }
@@ -23,6 +23,7 @@ pub data Tally {
   undertreated_m: Size = 0,
   skipped_m: Size = 0,
   salt_g: Size = 0,
+  brine_ml: Size = 0,
 }
 
 pub spec fn is_tally_of(tally: Tally, meters: [Meter]) -> Bool {
@@ -31,6 +32,7 @@ pub spec fn is_tally_of(tally: Tally, meters: [Meter]) -> Bool {
     and tally.skipped_m == meters.count(meter => meter.verdict() is :skipped)
     and tally.treated_m + tally.undertreated_m + tally.skipped_m == meters.size
     and tally.salt_g == meters.sum(meter => meter.salt_g)
+    and tally.brine_ml == meters.sum(meter => meter.brine_ml)
 }
 
 fn Tally.add(edit self, meter: Meter) {
@@ -41,6 +43,7 @@ fn Tally.add(edit self, meter: Meter) {
   }
 
   @salt_g += meter.salt_g
+  @brine_ml += meter.brine_ml
 }
 
 // A meter's number is its index, so none can be left out or recorded twice.

@@ -16,6 +16,9 @@ pub data Status is Json {
   salt_loaded_g: Int,
   salt_spread_g: Int,
   salt_left_g: Int,
+  brine_loaded_ml: Int,
+  brine_sprayed_ml: Int,
+  brine_left_ml: Int,
 }
 
 pub fn Status.of(truck: Truck) -> Status {
@@ -26,6 +29,9 @@ pub fn Status.of(truck: Truck) -> Status {
 
   claim result.salt_spread_g + result.salt_left_g == result.salt_loaded_g
   claim result.salt_loaded_g == truck.salt_loaded_g and result.salt_left_g == truck.salt_left_g
+  claim result.brine_sprayed_ml + result.brine_left_ml == result.brine_loaded_ml
+  claim result.brine_loaded_ml == truck.brine_loaded_ml
+  claim result.brine_left_ml == truck.brine_left_ml
 
   tally = truck.record.tally
   Status {
@@ -42,5 +48,8 @@ pub fn Status.of(truck: Truck) -> Status {
     salt_loaded_g: truck.salt_loaded_g,
     salt_spread_g: tally.salt_g,
     salt_left_g: truck.salt_left_g,
+    brine_loaded_ml: truck.brine_loaded_ml,
+    brine_sprayed_ml: tally.brine_ml,
+    brine_left_ml: truck.brine_left_ml,
   }
 }

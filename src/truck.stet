@@ -4,7 +4,7 @@ import ./machine { Blockage, Dose, Feed, Rpm, Speed, is_too_fast_for_belt, max_f
 import ./record { Cause, Meter, Record }
 import ./route { Distance, Position, Route, Stretch, Width }
 
-// What a hopper holds, in grams.
+// The grams in a hopper, or the milliliters in a tank.
 pub type Load = Int where 0 <= it <= 1_000_000_000
 
 pub type Truck {
@@ -12,6 +12,8 @@ pub type Truck {
   pub readonly record: Record,
   pub readonly salt_loaded_g: Load,
   pub readonly salt_left_g: Load,
+  pub readonly brine_loaded_ml: Load,
+  pub readonly brine_left_ml: Load,
   pub readonly kmh: Speed? = none,  // none while the truck is standing
   pub readonly feed: Feed = 0,
   pub readonly rpm: Rpm = 0,
@@ -22,6 +24,7 @@ pub type Truck {
 
   // The salt on the road plus the salt in the hopper is the salt that was loaded.
   claim @record.meters.sum(meter => meter.salt_g) + @salt_left_g == @salt_loaded_g
+  claim @record.meters.sum(meter => meter.brine_ml) + @brine_left_ml == @brine_loaded_ml
 
   claim every at, meter in @record.meters {
     every leg in @route.legs {
@@ -39,8 +42,18 @@ pub spec fn is_fairly_judged(meter: Meter, stretch: Stretch) -> Bool {
     and not (is_treated and is_too_fast_for_belt(stretch, meter.kmh))
 }
 
-pub fn Truck.new(take route: Route, salt_g: Load) -> Truck {
-  Truck { route, record: Record.new(), salt_loaded_g: salt_g, salt_left_g: salt_g }
+pub fn Truck.new(take route: Route, salt_g: Load, brine_ml: Load) -> Truck {
+  claim result.route == route and result.record.meters.is_empty()
+  claim result.salt_loaded_g == salt_g and result.brine_loaded_ml == brine_ml
+
+  Truck {
+    route,
+    record: Record.new(),
+    salt_loaded_g: salt_g,
+    salt_left_g: salt_g,
+    brine_loaded_ml: brine_ml,
+    brine_left_ml: brine_ml,
+  }
 }
 
 pub fn Truck.left_m(self) -> Int { @route.length_m - @record.driven_m() }
@@ -68,6 +81,7 @@ pub fn Truck.drive(edit self, kmh: Speed, distance_m: Distance) fails PastEnd {
 pub spec fn is_same_trip(earlier: Truck, later: Truck) -> Bool {
   later.route == earlier.route
     and later.salt_loaded_g == earlier.salt_loaded_g
+    and later.brine_loaded_ml == earlier.brine_loaded_ml
     and later.record.meters.starts_with(earlier.record.meters)
 }
 
@@ -85,6 +99,7 @@ fn Truck.drive_meter(edit self, kmh: Speed) {
 
   @record.add(meter)
   @salt_left_g -= meter.salt_g
+  @brine_left_ml -= meter.brine_ml
   @kmh = kmh
   @feed = feed
   @rpm = throw.rpm
@@ -93,7 +108,7 @@ fn Truck.drive_meter(edit self, kmh: Speed) {
 // Works out what falls on one meter, and judges the meter by that alone.
 fn Truck.spread(self, stretch: Stretch, kmh: Speed, feed: Feed, width_cm: Width) -> Meter {
   require width_cm <= stretch.width_cm
-  claim result.kmh == kmh and result.salt_g <= @salt_left_g
+  claim result.kmh == kmh and result.salt_g <= @salt_left_g and result.brine_ml <= @brine_left_ml
   claim is_fairly_judged(result, stretch)
 
   need_g = stretch.need_g()
@@ -110,7 +125,8 @@ fn Truck.spread(self, stretch: Stretch, kmh: Speed, feed: Feed, width_cm: Width)
     :belt_lagging
   }
 
-  Meter { kmh, salt_g, width_cm, cause }
+  brine_ml: Dose = min(machine.brine_for(salt_g), @brine_left_ml)
+  Meter { kmh, salt_g, brine_ml, width_cm, cause }
 }
 
 // The hopper's gate shuts as the truck halts, so no salt is spilled. The belt has to start again

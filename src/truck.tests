@@ -1,8 +1,8 @@
 import ./record { Tally }
 import ./samples { road }
 
-fn truck_on(stretches: [Stretch], salt_g: Load = 1_000_000) -> Truck {
-  Truck.new(Route.new(stretches), salt_g)
+fn truck_on(stretches: [Stretch], salt_g: Load = 1_000_000, brine_ml: Load = 0) -> Truck {
+  Truck.new(Route.new(stretches), salt_g, brine_ml)
 }
 
 fn Truck.doses(self, from: Int = 0) -> List<Int> {
@@ -153,4 +153,15 @@ test "at a steady, safe speed, all is treated once the belt has started" (
   var truck = truck_on([road(60)] + stretches, salt_g: 1_000_000_000)
   truck.drive(kmh, truck.left_m())
   expect truck.causes(from: 59) == [none]
+}
+
+test "brine goes out with the salt, and when it's gone the salt is spread dry" {
+  var truck = truck_on([road(5)], brine_ml: 100)
+  truck.set_blockage(100)
+  truck.drive(9, 1)
+  truck.set_blockage(0)
+  truck.drive(9, 4)
+  expect truck.record.meters.map(meter => Int(meter.brine_ml)) == [0, 47, 47, 6, 0]
+  expect truck.brine_left_ml == 0
+  expect truck.causes(from: 1) == [none]
 }
