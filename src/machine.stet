@@ -44,8 +44,8 @@ pub fn past_blockage(carried_g: Dose, blockage: Blockage) -> Dose {
   carried_g * (100 - blockage) / 100
 }
 
-// The milliliters of brine that wet a dose of salt on its way to the spinner.
-pub fn brine_for(salt_g: Dose) -> Dose { salt_g.ceil_div(salt_g_per_brine_ml) }
+// The milliliters of brine that wet this much salt on its way to the spinner.
+pub fn brine_for(salt_g: Size) -> Size { salt_g.ceil_div(salt_g_per_brine_ml) }
 
 // The slowest feed that puts these grams on each meter, or the belt's limit if none does.
 pub fn feed_for(grams: u32, kmh: Speed) -> Feed {

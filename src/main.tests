@@ -40,7 +40,9 @@ test "an order is answered with the state of the trip" {
         + `"treated_m":87,"undertreated_m":13,"skipped_m":0,`
         + `"kmh":36,"belt_g_per_s":1400,"spinner_rpm":844,"blocked_percent":0,"burst_left_m":0,`
         + `"salt_loaded_g":200000,"salt_spread_g":13090,"salt_left_g":186910,`
-        + `"brine_loaded_ml":50000,"brine_sprayed_ml":4397,"brine_left_ml":45603`
+        + `"brine_loaded_ml":50000,"brine_sprayed_ml":4397,"brine_left_ml":45603,`
+        + `"salt_needed_g":150150,"brine_needed_ml":50350,`
+        + `"salt_will_last":true,"brine_will_last":false`
         + "}}\n"
 
     _ = send("ann 2 stop")
@@ -65,6 +67,17 @@ test "a caller can order a burst" {
     _ = send("ann 1 burst 50")
     _ = send("ann 2 drive 36 30")
     expect status() is Status { burst_left_m: 20, belt_g_per_s: 2_800, .. }
+  })
+}
+
+test "a long burst is seen to empty the hopper before the route ends, and then it does" {
+  with_server(() => {
+    _ = send("ann 1 drive 36 100")
+    _ = send("ann 2 burst 300")
+    expect status() is Status { salt_will_last: false, .. }
+
+    _ = send("ann 3 drive 36 900")
+    expect status() is Status { salt_left_g: 0, salt_spread_g: 200_000, skipped_m: 26, .. }
   })
 }
 

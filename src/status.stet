@@ -1,5 +1,6 @@
 // The state of the trip, as callers see it.
 import json { Json }
+import ./forecast { least_salt_cg }
 import ./truck { Truck }
 
 pub data Status is Json {
@@ -19,6 +20,10 @@ pub data Status is Json {
   brine_loaded_ml: Int,
   brine_sprayed_ml: Int,
   brine_left_ml: Int,
+  salt_needed_g: Int,
+  brine_needed_ml: Int,
+  salt_will_last: Bool,
+  brine_will_last: Bool,
 }
 
 pub fn Status.of(truck: Truck) -> Status {
@@ -33,6 +38,11 @@ pub fn Status.of(truck: Truck) -> Status {
   claim result.brine_loaded_ml == truck.brine_loaded_ml
   claim result.brine_left_ml == truck.brine_left_ml
 
+  claim if result.salt_will_last {
+    100 * truck.salt_left_g >= least_salt_cg(truck.route.legs, truck.record.meters.size)
+  }
+
+  needs = forecast.needs_to_finish(truck)
   tally = truck.record.tally
   Status {
     route_m: truck.route.length_m,
@@ -51,5 +61,9 @@ pub fn Status.of(truck: Truck) -> Status {
     brine_loaded_ml: truck.brine_loaded_ml,
     brine_sprayed_ml: tally.brine_ml,
     brine_left_ml: truck.brine_left_ml,
+    salt_needed_g: needs.salt_g,
+    brine_needed_ml: needs.brine_ml,
+    salt_will_last: truck.salt_left_g >= needs.salt_g,
+    brine_will_last: truck.brine_left_ml >= needs.brine_ml,
   }
 }

@@ -1,5 +1,5 @@
 import ./record { Tally }
-import ./samples { road }
+import ./samples { Lane, SafeSpeed, road }
 
 fn truck_on(stretches: [Stretch], salt_g: Load = 1_000_000, brine_ml: Load = 0) -> Truck {
   Truck.new(Route.new(stretches), salt_g, brine_ml)
@@ -138,18 +138,11 @@ test "the belt speeds up just in time for a heavier stretch, even past a short o
   expect truck.doses(from: 96) == [140, 140, 150, 160, 170, 180, 180]
 }
 
-// The machine can treat all of these at up to 48 km/h.
-data Lane { length_m: LaneLength, width_cm: LaneWidth, salt_g_per_m2: LaneRate }
-type LaneLength = Int where 1 <= it <= 60
-type LaneWidth = Int where 1 <= it <= 1_000
-type LaneRate = Int where 1 <= it <= 30
-type SafeSpeed = Int where 1 <= it <= 48
-
 test "at a steady, safe speed, all is treated once the belt has started" (
   lanes: List<Lane>,
   kmh: SafeSpeed,
 ) {
-  stretches = lanes.map(lane => road(lane.length_m, lane.width_cm, lane.salt_g_per_m2))
+  stretches = lanes.map(lane => lane.stretch())
   var truck = truck_on([road(60)] + stretches, salt_g: 1_000_000_000)
   truck.drive(kmh, truck.left_m())
   expect truck.causes(from: 59) == [none]
