@@ -1,6 +1,7 @@
 // Answers callers, and carries out each of their orders once. A caller that hears nothing sends the
 // same order again, and the network may repeat or reorder datagrams by itself.
 import json { Json }
+import ./coverage { Stretches }
 import ./request { Action, Caller, Order, OrderNumber }
 import ./status { Status }
 import ./truck { PastEnd, Truck, is_same_trip }
@@ -9,7 +10,13 @@ import ./truck { PastEnd, Truck, is_same_trip }
 // again.
 const max_callers = 100_000
 
-pub type Reply = done(Done) | refused(Refused) | invalid(Problem) | status(Status)
+pub type Reply =
+  | done(Done)
+  | refused(Refused)
+  | invalid(Problem)
+  | status(Status)
+  | stretches(Stretches)
+
 pub Reply is Json { tag = :member("type") }
 
 pub type Reason = out_of_order | number_reused | past_end | too_many_callers
@@ -35,6 +42,7 @@ pub fn Dispatcher.answer(edit self, datagram: [u8]) -> Reply? {
   match try parsed {
     :order(order) => @obey(order)
     :status => :status(Status.of(@truck))
+    :stretches(from) => :stretches(coverage.stretches(@truck, from))
   }
 }
 

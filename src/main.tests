@@ -81,6 +81,18 @@ test "a long burst is seen to empty the hopper before the route ends, and then i
   })
 }
 
+test "a caller can ask how each stretch was treated" {
+  with_server(() => {
+    _ = send("ann 1 drive 36 600")
+    expect send("stretches").trim()
+      == `{"type":"stretches","from":1,"stretches":[`
+        + `{"number":1,"name":"Cwm Tâf","from_m":0,"to_m":600,"state":"undertreated",`
+        + `"treated_m":587,"undertreated_m":13,"skipped_m":0,"salt_g":83240},`
+        + `{"number":2,"name":"Bwlch","from_m":600,"to_m":1000,"state":"ahead",`
+        + `"treated_m":0,"undertreated_m":0,"skipped_m":0,"salt_g":0}]}`
+  })
+}
+
 test "a mistake is explained, and noise is ignored" {
   with_server(() => {
     expect send("ann 2 stop").trim()

@@ -35,6 +35,16 @@ pub spec fn is_tally_of(tally: Tally, meters: [Meter]) -> Bool {
     and tally.brine_ml == meters.sum(meter => meter.brine_ml)
 }
 
+pub fn Tally.of(meters: [Meter]) -> Tally {
+  require meters.size <= max_route_m
+  claim is_tally_of(result, meters)
+
+  var tally = Tally {}
+  for meter in meters { tally.add(meter) }
+
+  tally
+}
+
 fn Tally.add(edit self, meter: Meter) {
   match meter.verdict() {
     :treated => @treated_m += 1

@@ -7,6 +7,7 @@ pub const max_stretches = 10_000
 // A distance along the route, which is also the number of the meter that begins there.
 pub type Position = Int where 0 <= it <= max_route_m
 pub type Distance = Int where 1 <= it <= max_route_m
+pub type StretchNumber = Int where 1 <= it <= max_stretches
 pub type Width = Int where 1 <= it <= 5_000
 pub type SpreadRate = Int where 1 <= it <= 1_000
 pub type Name = Text where 1 <= it.size <= 120
