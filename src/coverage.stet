@@ -1,8 +1,8 @@
 // Reports on where the road was treated, a page at a time so that a reply fits in a datagram.
 import json { Json }
 import ./machine { is_too_fast_for_belt }
-import ./record { Meter, Tally }
-import ./route { Leg, StretchNumber }
+import ./record { Cause, Meter, Tally, Verdict }
+import ./route { Leg, Position, StretchNumber }
 import ./truck { Truck }
 
 const page_size = 20
@@ -80,4 +80,80 @@ fn state_of(driven: [Meter], length_m: Int) -> State {
   if driven.size < length_m { return :underway }
   if driven.all(meter => meter.verdict() is :treated) { return :treated }
   if driven.all(meter => meter.verdict() is :skipped) { :skipped } else { :undertreated }
+}
+
+// A run of meters in one stretch that went untreated in the same way.
+pub data Gap {
+  from_m: Position,
+  to_m: Position,
+  stretch: Int,
+  name: Text,
+  verdict: Verdict,
+  cause: Cause,
+}
+
+pub data Gaps is Json { from: Int, gaps: List<Gap>, next: Int? }
+
+pub fn gaps(truck: Truck, from: Position) -> Gaps {
+  // Each gap is true to the record, and no two overlap.
+  claim every gap in result.gaps { is_recorded(gap, truck.record.meters) }
+  claim every i in 1..result.gaps.size { result.gaps[i - 1].to_m <= result.gaps[i].from_m }
+
+  // No untreated meter is left out, and paging gets somewhere.
+  claim is_complete(
+    result.gaps,
+    truck.record.meters,
+    from,
+    result.next else truck.record.meters.size,
+  )
+  claim if result.next is some(next) { next > from }
+
+  var found = List<Gap>(), at = from
+  while at < truck.record.driven_m() {
+    invariant from + found.size <= at
+    invariant every gap in found { gap.to_m <= at and is_recorded(gap, truck.record.meters) }
+    invariant every i in 1..found.size { found[i - 1].to_m <= found[i].from_m }
+    invariant is_complete(found, truck.record.meters, from, at)
+
+    cause = truck.record.meters[at].cause else {
+      at += 1
+      continue
+    }
+
+    if found.size == page_size { return Gaps { from, gaps: found, next: at } }
+    gap = gap_from(truck, at, cause)
+    at = gap.to_m
+    found.push(gap)
+  }
+
+  Gaps { from, gaps: found, next: none }
+}
+
+spec fn is_recorded(gap: Gap, meters: [Meter]) -> Bool {
+  gap.from_m < gap.to_m <= meters.size and every at in gap.from_m..gap.to_m {
+    meters[at].verdict() == gap.verdict and meters[at].cause == gap.cause
+  }
+}
+
+spec fn is_complete(listed: [Gap], meters: [Meter], from: Int, to: Int) -> Bool {
+  every at in max(from, 0)..min(to, meters.size) {
+    meters[at].verdict() is :treated or any gap in listed { gap.from_m <= at < gap.to_m }
+  }
+}
+
+fn gap_from(truck: Truck, from_m: Position, cause: Cause) -> Gap {
+  require from_m < truck.record.meters.size and truck.record.meters[from_m].cause == cause
+  claim result.from_m == from_m and is_recorded(result, truck.record.meters)
+
+  meters = truck.record.meters
+  verdict = meters[from_m].verdict()
+  index = truck.route.index_at(from_m)
+  leg = truck.route.legs[index]
+  limit = min(leg.end, meters.size)
+  var to_m: Position = from_m + 1
+  while to_m < limit and meters[to_m].cause == cause and meters[to_m].verdict() == verdict {
+    to_m += 1
+  }
+
+  Gap { from_m, to_m, stretch: index + 1, name: leg.stretch.name, verdict, cause }
 }

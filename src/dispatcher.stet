@@ -1,7 +1,7 @@
 // Answers callers, and carries out each of their orders once. A caller that hears nothing sends the
 // same order again, and the network may repeat or reorder datagrams by itself.
 import json { Json }
-import ./coverage { Stretches }
+import ./coverage { Gaps, Stretches }
 import ./request { Action, Caller, Order, OrderNumber }
 import ./status { Status }
 import ./truck { PastEnd, Truck, is_same_trip }
@@ -16,6 +16,7 @@ pub type Reply =
   | invalid(Problem)
   | status(Status)
   | stretches(Stretches)
+  | gaps(Gaps)
 
 pub Reply is Json { tag = :member("type") }
 
@@ -43,6 +44,7 @@ pub fn Dispatcher.answer(edit self, datagram: [u8]) -> Reply? {
     :order(order) => @obey(order)
     :status => :status(Status.of(@truck))
     :stretches(from) => :stretches(coverage.stretches(@truck, from))
+    :gaps(from) => :gaps(coverage.gaps(@truck, from))
   }
 }
 

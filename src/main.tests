@@ -93,6 +93,19 @@ test "a caller can ask how each stretch was treated" {
   })
 }
 
+test "a caller can ask exactly which meters went untreated, and why" {
+  with_server(() => {
+    _ = send("ann 1 drive 36 700")
+    _ = send("ann 2 drive 80 50")
+    expect send("gaps").trim()
+      == `{"type":"gaps","from":0,"gaps":[`
+        + `{"from_m":0,"to_m":13,"stretch":1,"name":"Cwm Tâf",`
+        + `"verdict":"undertreated","cause":"belt_lagging"},`
+        + `{"from_m":700,"to_m":750,"stretch":2,"name":"Bwlch",`
+        + `"verdict":"undertreated","cause":"too_fast_for_belt"}]}`
+  })
+}
+
 test "a mistake is explained, and noise is ignored" {
   with_server(() => {
     expect send("ann 2 stop").trim()

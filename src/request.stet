@@ -1,6 +1,6 @@
 // Reads the one line of words that a datagram holds.
 import ./machine { Blockage, Speed }
-import ./route { Distance, StretchNumber }
+import ./route { Distance, Position, StretchNumber }
 
 pub const max_datagram_size = 512
 
@@ -18,10 +18,10 @@ pub type Action =
 // Each caller numbers its orders from 1, so that a repeated datagram can be recognized.
 pub data Order { caller: Caller, number: OrderNumber, action: Action }
 
-pub type Request = order(Order) | status | stretches(from: StretchNumber)
+pub type Request = order(Order) | status | stretches(from: StretchNumber) | gaps(from: Position)
 
 pub table Invalid | message: Str {
-  request         | "expected status, stretches [FROM], or CALLER NUMBER ACTION"
+  request         | "expected status, stretches [FROM], gaps [METER], or CALLER NUMBER ACTION"
   action          | "expected drive KMH METERS, stop, burst METERS, block PERCENT or clear"
   caller          | "CALLER has to be 1 to 64 bytes"
   order_number    | "NUMBER has to be 1 to 1000000000000"
@@ -29,6 +29,7 @@ pub table Invalid | message: Str {
   distance        | "METERS has to be 1 to 1000000"
   blockage        | "PERCENT has to be 0 to 100"
   stretch_number  | "FROM has to be 1 to 10000"
+  position        | "METER has to be 0 to 1000000"
 }
 
 // Returns none for a datagram that should get no reply: anything but text that begins with an ASCII
@@ -41,6 +42,8 @@ pub fn parse(datagram: [u8]) -> Request? fails Invalid {
     ["status"] => :status
     ["stretches"] => :stretches(1)
     ["stretches", from] => :stretches(parse_stretch_number(from))
+    ["gaps"] => :gaps(0)
+    ["gaps", from] => :gaps(parse_position(from))
     [caller, number, _, ..] => :order(Order {
       caller: Caller.of(caller) else fail :caller,
       number: OrderNumber.of(whole_number(number, :order_number)) else fail :order_number,
@@ -75,6 +78,10 @@ fn parse_blockage(word: Str) -> Blockage fails Invalid {
 
 fn parse_stretch_number(word: Str) -> StretchNumber fails Invalid {
   StretchNumber.of(whole_number(word, :stretch_number)) else fail :stretch_number
+}
+
+fn parse_position(word: Str) -> Position fails Invalid {
+  Position.of(whole_number(word, :position)) else fail :position
 }
 
 fn whole_number(word: Str, otherwise: Invalid) -> Int fails Invalid {

@@ -7,6 +7,8 @@ expect parse("status") == :status
 expect parse("status \r\n") == :status
 expect parse("stretches") == :stretches(1)
 expect parse("stretches 21") == :stretches(21)
+expect parse("gaps") == :gaps(0)
+expect parse("gaps 40") == :gaps(40)
 expect parse("siân  7 stop\n") == :order(Order { caller: "siân", number: 7, action: :stop })
 expect action_of("drive 1 1") == :drive(1, 1)
 expect action_of("drive 200 1000000") == :drive(200, 1_000_000)
@@ -30,6 +32,7 @@ test "a number has to be whole and in range" {
   expect action_of("drive 201 1") fails :speed
   expect action_of("block 101") fails :blockage
   expect parse("stretches {bad}") fails :stretch_number
+  expect parse("gaps 1000001") fails :position
 }
 
 test "what isn't meant for this server is ignored" {
