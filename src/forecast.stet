@@ -13,7 +13,11 @@ pub data Needs { salt_g: Int, brine_ml: Int }
 
 // The least salt that could treat these legs from a meter on, in hundredths of a gram.
 pub spec fn least_salt_cg(legs: [Leg], from: Int) -> Int {
-  legs.sum(leg => meters_left(leg, from) * (leg.stretch.width_cm * leg.stretch.salt_g_per_m2))
+  legs.sum(leg => least_for_leg_cg(leg, from))
+}
+
+spec fn least_for_leg_cg(leg: Leg, from: Int) -> Int {
+  meters_left(leg, from) * (leg.stretch.width_cm * leg.stretch.salt_g_per_m2)
 }
 
 spec fn meters_left(leg: Leg, from: Int) -> Int { max(leg.end - max(leg.start, from), 0) }
@@ -41,7 +45,16 @@ pub fn needs_to_finish(truck: Truck) -> Needs {
       salt_g += used_g
       brine_ml += machine.brine_for(used_g)
     }
+
+    proof covers_leg(leg, driven_m, need_g, salt_g - before_g)
   }
 
   Needs { salt_g, brine_ml }
+}
+
+// Stated by itself, since the prover is slow to find this product in the middle of the loop.
+proof fn covers_leg(leg: Leg, from: Int, need_g: Int, used_g: Int) {
+  require 100 * need_g >= leg.stretch.width_cm * leg.stretch.salt_g_per_m2
+  require used_g >= meters_left(leg, from) * need_g
+  claim 100 * used_g >= least_for_leg_cg(leg, from)
 }

@@ -3,7 +3,8 @@
 // divided by the speed in km/h.
 import ./route { Stretch, Width }
 
-pub const max_feed = 4_000  // grams a second
+pub const max_feed = 4_000              // grams a second
+pub const max_dose = max_feed * 18 / 5  // from a full belt at 1 km/h
 const feed_change_per_second = 1_000
 const max_rpm = 1_400
 const salt_g_per_brine_ml = 3
@@ -17,9 +18,8 @@ pub type Speed = Int where 1 <= it <= 200
 pub type Feed = Int where 0 <= it <= max_feed
 pub type Rpm = Int where 0 <= it <= max_rpm
 
-// The grams of salt, or milliliters of brine, that fall on one meter. The most is from a full belt
-// at 1 km/h.
-pub type Dose = Int where 0 <= it <= 14_400
+// The grams of salt, or milliliters of brine, that fall on one meter.
+pub type Dose = Int where 0 <= it <= max_dose
 
 // How much of the chute between the belt and the spinner is blocked, in percent.
 pub type Blockage = Int where 0 <= it <= 100

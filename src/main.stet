@@ -3,6 +3,9 @@
 // Plays one gritting truck's spreader over UDP. It listens only on this machine, since nobody signs
 // in, and since its replies are larger than its requests and could be used to flood someone else.
 
+// The record is only in memory, so a crash would lose it.
+must not panic
+
 import cli
 import io
 import json

@@ -1,6 +1,6 @@
 // What happened to each meter that has been driven.
 import json { Json }
-import ./machine { Dose, Speed }
+import ./machine { Dose, Speed, max_dose }
 import ./route { Position, Width, max_route_m }
 
 pub type Verdict = treated | undertreated | skipped
@@ -46,6 +46,9 @@ pub fn Tally.of(meters: [Meter]) -> Tally {
 }
 
 fn Tally.add(edit self, meter: Meter) {
+  proved require @treated_m + @undertreated_m + @skipped_m < max_route_m
+  proved require @salt_g <= max_dose * max_route_m and @brine_ml <= max_dose * max_route_m
+
   match meter.verdict() {
     :treated => @treated_m += 1
     :undertreated => @undertreated_m += 1
