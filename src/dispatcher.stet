@@ -58,8 +58,16 @@ fn Dispatcher.obey(edit self, order: Order) -> Reply {
   // Only a caller's next order changes anything, and that uses up its number for good.
   claim if result is :done(_) and order.number == (old self).next_number(order.caller) {
     @next_number(order.caller) == order.number + 1
+      and @truck.record.meters.size == old @truck.record.meters.size + distance_of(order.action)
   } else {
     identical(self, old self)
+  }
+
+  // A caller's next order is carried out, if there's road for it and room for the caller.
+  claim if order.number == (old self).next_number(order.caller)
+      and distance_of(order.action) <= (old @truck).left_m()
+      and (order.number > 1 or old @receipts.size < max_callers) {
+    result is :done(_)
   }
 
   claim every other: Text {
@@ -82,14 +90,16 @@ fn Dispatcher.obey(edit self, order: Order) -> Reply {
   done(order, status)
 }
 
+spec fn distance_of(action: Action) -> Int {
+  if action is :drive(_, distance_m) { distance_m } else { 0 }
+}
+
 fn carry_out(edit truck: Truck, action: Action) fails PastEnd {
   claim is_same_trip(old truck, truck)
   claim if fails { identical(truck, old truck) }
-
-  // Only driving adds to the record, and it adds as many meters as were driven.
+  claim fails == (distance_of(action) > (old truck).left_m())
   claim if succeeds {
-    added_m = truck.record.meters.size - old truck.record.meters.size
-    if action is :drive(_, distance_m) { added_m == distance_m } else { added_m == 0 }
+    truck.record.meters.size == old truck.record.meters.size + distance_of(action)
   }
 
   match action {

@@ -33,13 +33,14 @@ pub type Truck {
   }
 
 // A meter is called treated exactly when it got the full weight across the full width, and never
-// when it was driven too fast for the belt.
+// when it was driven too fast for the belt. It's called skipped exactly when it got no salt.
 pub spec fn is_fairly_judged(meter: Meter, stretch: Stretch) -> Bool {
   has_weight = 100 * meter.salt_g >= stretch.width_cm * stretch.salt_g_per_m2
   has_width = meter.width_cm == stretch.width_cm
   is_treated = meter.verdict() is :treated
   is_treated == (has_weight and has_width)
     and not (is_treated and is_too_fast_for_belt(stretch, meter.kmh))
+    and (meter.verdict() is :skipped) == (meter.salt_g == 0)
 }
 
 pub fn Truck.new(take route: Route, salt_g: Load, brine_ml: Load) -> Truck {
