@@ -110,10 +110,9 @@ pub fn gaps(truck: Truck, from: Position) -> Gaps {
 
   var found = List<Gap>(), at = from
   while at < truck.record.driven_m() {
-    invariant from + found.size <= at
-    invariant every gap in found { gap.to_m <= at and is_recorded(gap, truck.record.meters) }
-    invariant every i in 1..found.size { found[i - 1].to_m <= found[i].from_m }
+    // The gaps found so far are exactly the untreated meters before `at`.
     invariant is_complete(found, truck.record.meters, from, at)
+    invariant every gap in found { gap.to_m <= at and is_recorded(gap, truck.record.meters) }
 
     cause = truck.record.meters[at].cause else {
       at += 1

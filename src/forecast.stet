@@ -31,6 +31,7 @@ pub fn needs_to_finish(truck: Truck) -> Needs {
   driven_m = truck.record.driven_m()
   var feed: Feed = truck.feed, salt_g = 0, brine_ml = 0
   for index, leg in truck.route.legs {
+    // The salt counted so far would cover the legs before this one.
     invariant 100 * salt_g >= least_salt_cg(truck.route.legs[..index], driven_m)
 
     need_g = leg.stretch.need_g()
