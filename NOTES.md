@@ -17,3 +17,16 @@ SPEC.md is a short brief. These are the choices that the owner is likeliest to w
 5. An order is carried out once, however often the network delivers it, and one that's refused changes nothing.
 6. Nobody is told that the salt will last when the rest of the route needs more than the hopper holds.
 7. No datagram can bring the server down and lose the record.
+
+## Other rules
+- A drive that would pass the end of the route is refused whole. A burst that would just ends there.
+- A refused order doesn't use up its number. Only a caller's latest order gets its reply again, and an older one is `out_of_order`.
+- Bursts don't add up: the one that ends later stands. A meter in a burst is judged by the route's weight, not the doubled one.
+- Salt that a blockage holds back stays in the hopper, and the belt isn't sped up to make up for it.
+- No salt is spilled at a stop, and the belt then starts from rest.
+- A meter needs a whole number of grams, rounded up. Extra salt on one meter doesn't make up for another.
+- A meter that's short of salt for several reasons gets the first of `hopper_empty`, `blocked`, `too_fast_for_belt` and `belt_lagging`. The spinner is blamed only when the weight was right.
+- A stretch that the machine can't treat at any speed is accepted, and recorded as undertreated.
+- A datagram gets no reply if it's over 512 bytes, isn't UTF-8, or doesn't begin with an ASCII letter.
+- A route has at most 1,000 km and 10,000 stretches. A stretch has at most 50 m of width, 1,000 g/m² and 120 bytes of name. A load is at most 1,000,000,000 g or ml. The server exits with 2 at the start if any of these is broken.
+- A trip has at most 100,000 callers, whose names have at most 64 bytes.

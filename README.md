@@ -1,3 +1,69 @@
 # Road Gritter Controller
 
-A UDP server that plays one gritting truck's salt spreader. SPEC.md has the brief.
+A UDP server that plays one gritting truck's salt spreader. Callers drive it along a route, order bursts and block its chute. It sets its belt and spinner to suit, records every meter as treated, undertreated or skipped, and says whether the load will finish the route.
+
+## Running it
+
+    stet build
+    tmp/main --port 7400 --route routes/storey-arms.json --salt-g 5000000 --brine-ml 1500000
+
+It prints `ready`, and listens on 127.0.0.1. A route is a JSON list of stretches, each with a `name`, `length_m`, `width_cm` and `salt_g_per_m2`. In another terminal, with bash:
+
+    exec 3<>/dev/udp/127.0.0.1/7400
+    ask() { echo "$*" >&3; dd bs=64k count=1 status=none <&3; }
+    ask ann 1 drive 50 6800
+    ask ann 2 drive 35 500
+    ask gaps
+
+The last reply, spaced out here, shows the belt getting going, and then the first 200 m of the pass, which were driven too fast:
+
+    {"type":"gaps","from":0,"gaps":[
+      {"from_m":0,"to_m":11,"stretch":1,"name":"Brecon depot to Tarell","verdict":"undertreated","cause":"belt_lagging"},
+      {"from_m":6600,"to_m":6800,"stretch":3,"name":"A470 Storey Arms","verdict":"undertreated","cause":"too_fast_for_belt"}]}
+
+## The protocol
+
+A request is one line in one datagram, and its reply is one line of JSON. An order is `CALLER NUMBER ACTION`. Each caller picks a name that begins with an ASCII letter, and numbers its orders 1, 2, 3 and so on. If no reply comes, send the same order again: it gets its first reply, and isn't carried out twice.
+
+| Action | What it does |
+|-|-|
+| `drive KMH METERS` | Drives that far, at 1 to 200 km/h |
+| `stop` | Halts the truck, and with it the belt and the spinner |
+| `burst METERS` | Doubles the salt for the next meters |
+| `block PERCENT`, `clear` | Blocks that much of the chute, or clears it |
+
+An order's reply has the `type` `done`, with a `status`, or `refused`, with the caller's `next_number` and a `reason`: `out_of_order`, `number_reused`, `past_end` or `too_many_callers`. A line that can't be read gets `invalid`, with a `message`.
+
+| Query | What it returns |
+|-|-|
+| `status` | The meters driven, treated, undertreated and skipped; the machine's settings; the salt and the brine that were loaded, have been used, are left and are still needed; and `salt_will_last` and `brine_will_last` |
+| `stretches [FROM]` | Each stretch's totals, from that number on, and its `state`: `ahead`, `underway`, `treated`, `undertreated` or `skipped` |
+| `gaps [METER]` | Each run of meters that wasn't treated, from `from_m` up to but not including `to_m`, with its `verdict` and its `cause`: `hopper_empty`, `blocked`, `too_fast_for_belt`, `belt_lagging` or `too_fast_for_spinner` |
+
+A page has up to 20 stretches or gaps. If there are more, ask again from its `next`.
+
+## The machine
+
+- A meter is **treated** if it got the full weight across the full width, **skipped** if it got no salt, and otherwise **undertreated**.
+- The belt carries up to 4,000 g/s, and takes 4 s to get there from rest or back. So a sharp rise in speed undertreats some meters, and sharp braking wastes salt. The controller speeds the belt up ahead of a heavier stretch.
+- The spinner throws up to 14 m, less 4 cm for each km/h.
+- Each 3 g of salt is wetted with 1 ml of brine, rounded up on each meter.
+- The forecast supposes that the truck keeps its speed, or 40 km/h if it's standing, with a clear chute and no new burst. A meter where the belt would fall short counts for all that it needs.
+
+## What's proved
+
+- Driving records each meter once, and no request changes what's been recorded. The status's three counts match the record, and add up to the meters driven.
+- The salt spread plus the salt left equals the salt loaded, to the gram, in the truck and in every status. The same goes for brine.
+- No meter that's driven too fast for the belt is called treated, and nor is its stretch. A meter is treated exactly when it got the full weight and width, and a stretch exactly when all of its meters did.
+- Each gap's meters have its verdict and cause in the record, and the pages leave out no untreated meter.
+- Only a caller's next order changes anything, and its number can't be used again. A refused request changes nothing.
+- The salt is never said to last when the hopper holds less than the rest of the route asks for.
+- No datagram can make the server panic.
+
+## What's only tested
+
+- Reading requests and routes, writing replies, and giving a repeated order its first reply.
+- How much salt and brine the controller puts on each meter, which is compared with a plain model, and that a steady, safe speed treats everything once the belt has started.
+- That the right cause is recorded, that a gap names the right stretch, and each stretch's totals, other states and pages.
+- That the forecast of salt and brine is exact at a steady, safe speed.
+- Many callers at once, and the largest route, on which the slowest request takes about 0.1 s.
