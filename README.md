@@ -56,6 +56,7 @@ A page has up to 20 stretches or gaps. If there are more, ask again from its `ne
 - The salt spread plus the salt left equals the salt loaded, to the gram, in the truck and in every status. The same goes for brine.
 - No meter that's driven too fast for the belt is called treated, and nor is its stretch. A meter is treated exactly when it got the full weight and width, and a stretch exactly when all of its meters did.
 - Each gap's meters have its verdict and cause in the record, and the pages leave out no untreated meter.
+- An order does what it says. A drive records each of its meters at the order's speed, and a stop, a burst or a blockage changes just its own settings.
 - Only a caller's next order changes anything, and its number can't be used again. A refused request changes nothing.
 - The salt is never said to last when the hopper holds less than the rest of the route asks for.
 - No datagram can make the server panic.

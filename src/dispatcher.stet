@@ -4,7 +4,9 @@ import json { Json }
 import ./coverage { Gaps, Stretches }
 import ./request { Action, Caller, Order, OrderNumber }
 import ./status { Status }
-import ./truck { PastEnd, Truck, is_same_trip }
+import ./truck {
+  PastEnd, Truck, has_begun_burst, has_driven, has_set_blockage, has_stopped, is_same_trip,
+}
 
 // A caller is never forgotten, since a late copy of its first order would then be carried out
 // again.
@@ -58,7 +60,7 @@ fn Dispatcher.obey(edit self, order: Order) -> Reply {
   // Only a caller's next order changes anything, and that uses up its number for good.
   claim if result is :done(_) and order.number == (old self).next_number(order.caller) {
     @next_number(order.caller) == order.number + 1
-      and @truck.record.meters.size == old @truck.record.meters.size + distance_of(order.action)
+      and is_carried_out(order.action, old @truck, @truck)
   } else {
     identical(self, old self)
   }
@@ -94,13 +96,21 @@ spec fn distance_of(action: Action) -> Int {
   if action is :drive(_, distance_m) { distance_m } else { 0 }
 }
 
+// Whether the truck did just what was ordered, once.
+spec fn is_carried_out(action: Action, earlier: Truck, later: Truck) -> Bool {
+  match action {
+    :drive(kmh, distance_m) => has_driven(earlier, later, kmh, distance_m)
+    :stop => has_stopped(earlier, later)
+    :burst(distance_m) => has_begun_burst(earlier, later, distance_m)
+    :set_blockage(blockage) => has_set_blockage(earlier, later, blockage)
+  }
+}
+
 fn carry_out(edit truck: Truck, action: Action) fails PastEnd {
   claim is_same_trip(old truck, truck)
   claim if fails { identical(truck, old truck) }
   claim fails == (distance_of(action) > (old truck).left_m())
-  claim if succeeds {
-    truck.record.meters.size == old truck.record.meters.size + distance_of(action)
-  }
+  claim if succeeds { is_carried_out(action, old truck, truck) }
 
   match action {
     :drive(kmh, distance_m) => truck.drive(kmh, distance_m)

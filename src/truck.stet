@@ -32,6 +32,9 @@ pub type Truck {
     }
   }
 
+  // This covers any method that's added later, too.
+  claim every method { is_same_trip(old self, self) }
+
 // A meter is called treated exactly when it got the full weight across the full width, and never
 // when it was driven too fast for the belt. It's called skipped exactly when it got no salt.
 pub spec fn is_fairly_judged(meter: Meter, stretch: Stretch) -> Bool {
@@ -57,25 +60,31 @@ pub fn Truck.new(take route: Route, salt_g: Load, brine_ml: Load) -> Truck {
   }
 }
 
-pub fn Truck.left_m(self) -> Int { @route.length_m - @record.driven_m() }
+pub fn Truck.left_m(self) -> Int {
+  claim @record.meters.size + result == @route.length_m
+
+  @route.length_m - @record.driven_m()
+}
 
 pub data PastEnd {}
 
 pub fn Truck.drive(edit self, kmh: Speed, distance_m: Distance) fails PastEnd {
   claim fails == (distance_m > (old self).left_m())
   claim if fails { identical(self, old self) }
-  claim is_same_trip(old self, self)
-
-  // Each meter is recorded once, at the speed that was given.
-  claim if succeeds {
-    @record.meters.size == old @record.meters.size + distance_m
-      and every at in (old @record.meters.size)..@record.meters.size {
-        @record.meters[at].kmh == kmh
-      }
-  }
+  claim if succeeds { has_driven(old self, self, kmh, distance_m) }
 
   if distance_m > @left_m() { fail PastEnd {} }
   for _ in 0..distance_m { @drive_meter(kmh) }
+}
+
+// Each meter is recorded once, at the speed that was given. The blockage and the burst stand.
+pub spec fn has_driven(earlier: Truck, later: Truck, kmh: Speed, distance_m: Int) -> Bool {
+  is_same_trip(earlier, later)
+    and later.kmh == kmh
+    and later.blockage == earlier.blockage
+    and later.burst_end == earlier.burst_end
+    and later.record.meters.size == earlier.record.meters.size + distance_m
+    and every meter in later.record.meters[earlier.record.meters.size..] { meter.kmh == kmh }
 }
 
 // Whether `later` has the same route and load, and all that `earlier` had recorded.
@@ -88,9 +97,7 @@ pub spec fn is_same_trip(earlier: Truck, later: Truck) -> Bool {
 
 fn Truck.drive_meter(edit self, kmh: Speed) {
   require @left_m() > 0
-  claim is_same_trip(old self, self)
-  claim @record.meters.size == old @record.meters.size + 1
-  claim @record.meters[@record.meters.size - 1].kmh == kmh
+  claim has_driven(old self, self, kmh, 1)
 
   index = @route.index_at(@record.driven_m())
   setting = control.belt_setting(@route, index, @record.driven_m(), @burst_end, kmh)
@@ -133,26 +140,38 @@ fn Truck.spread(self, stretch: Stretch, kmh: Speed, feed: Feed, width_cm: Width)
 // The hopper's gate shuts as the truck halts, so no salt is spilled. The belt has to start again
 // from rest.
 pub fn Truck.stop(edit self) {
-  claim identical(self, Truck { ..old self, kmh: none, feed: 0, rpm: 0 })
+  claim has_stopped(old self, self)
 
   @kmh = none
   @feed = 0
   @rpm = 0
 }
 
+pub spec fn has_stopped(earlier: Truck, later: Truck) -> Bool {
+  identical(later, Truck { ..earlier, kmh: none, feed: 0, rpm: 0 })
+}
+
 // The controller doesn't speed up the belt to make up for a blockage, which would pack the chute.
 pub fn Truck.set_blockage(edit self, blockage: Blockage) {
-  claim identical(self, Truck { ..old self, blockage })
+  claim has_set_blockage(old self, self, blockage)
 
   @blockage = blockage
 }
 
+pub spec fn has_set_blockage(earlier: Truck, later: Truck, blockage: Blockage) -> Bool {
+  identical(later, Truck { ..earlier, blockage })
+}
+
 // Orders extra salt for the next meters, as far as the route goes. It never cuts a burst short.
 pub fn Truck.burst(edit self, distance_m: Distance) {
-  claim identical(self, Truck { ..old self, burst_end: @burst_end })
-  claim @burst_left_m() == max((old self).burst_left_m(), min(distance_m, @left_m()))
+  claim has_begun_burst(old self, self, distance_m)
 
   @burst_end = max(@burst_end, min(@record.driven_m() + distance_m, @route.length_m))
+}
+
+pub spec fn has_begun_burst(earlier: Truck, later: Truck, distance_m: Int) -> Bool {
+  identical(later, Truck { ..earlier, burst_end: later.burst_end })
+    and later.burst_left_m() == max(earlier.burst_left_m(), min(distance_m, earlier.left_m()))
 }
 
 pub fn Truck.burst_left_m(self) -> Int { max(@burst_end - @record.driven_m(), 0) }
