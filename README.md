@@ -57,13 +57,13 @@ A page has up to 20 stretches or gaps. If there are more, ask again from its `ne
 - No meter that's driven too fast for the belt is called treated, and nor is its stretch. A meter is treated exactly when it got the full weight and width, and a stretch exactly when all of its meters did.
 - Each gap's meters have its verdict and cause in the record, and the pages leave out no untreated meter.
 - An order does what it says. A drive records each of its meters at the order's speed, and a stop, a burst or a blockage changes just its own settings.
-- Only a caller's next order changes anything, and its number can't be used again. A refused request changes nothing.
+- A caller's next order is carried out if there's road for it and room for the caller. No other datagram changes anything, so a copy of an order is never carried out again, whatever has arrived in between. A copy of the caller's latest order gets its first reply.
 - The salt is never said to last when the hopper holds less than the rest of the route asks for.
 - No datagram can make the server panic.
 
 ## What's only tested
 
-- Reading requests and routes, writing replies, and giving a repeated order its first reply.
+- Reading requests and routes, and writing replies.
 - How much salt and brine the controller puts on each meter, which is compared with a plain model, and that a steady, safe speed treats everything once the belt has started.
 - That the right cause is recorded, that a gap names the right stretch, and each stretch's totals, other states and pages.
 - That the forecast of salt and brine is exact at a steady, safe speed.

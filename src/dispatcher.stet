@@ -1,5 +1,7 @@
 // Answers callers, and carries out each of their orders once. A caller that hears nothing sends the
 // same order again, and the network may repeat or reorder datagrams by itself.
+part proofs/dispatcher
+
 import json { Json }
 import ./coverage { Gaps, Stretches }
 import ./request { Action, Caller, Order, OrderNumber }
@@ -34,12 +36,35 @@ data Receipt { number: OrderNumber, action: Action, status: Status }
 pub type Dispatcher { pub readonly truck: Truck, receipts: Map<Text, Receipt> = Map() }
   claim @receipts.size <= max_callers
 
-pub fn Dispatcher.new(take truck: Truck) -> Dispatcher { Dispatcher { truck } }
+pub fn Dispatcher.new(take truck: Truck) -> Dispatcher {
+  claim identical(result.truck, truck) and result.receipts.is_empty()
+
+  Dispatcher { truck }
+}
 
 // Returns none for a datagram that gets no reply.
 pub fn Dispatcher.answer(edit self, datagram: [u8]) -> Reply? {
   claim is_same_trip(old @truck, @truck)
   claim if result is not some(:done(_)) { identical(self, old self) }
+  claim if request.parse(datagram) returns some(:order(order)) {
+    result is some(reply) and is_obeyed(order, reply, old self, self)
+  } else {
+    result is not some(:done(_))
+  }
+
+  // Each query, and each order that's carried out, is answered from the truck as it is now.
+  claim if request.parse(datagram) returns some(:order(order)) and is_due(order, old self) {
+    result is some(:done(reply)) and reply.status == Status.of(@truck)
+  }
+
+  claim if request.parse(datagram) returns some(:status) { result == :status(Status.of(@truck)) }
+  claim if request.parse(datagram) returns some(:stretches(from)) {
+    result == :stretches(coverage.stretches(@truck, from))
+  }
+
+  claim if request.parse(datagram) returns some(:gaps(from)) {
+    result == :gaps(coverage.gaps(@truck, from))
+  }
 
   parsed = request.parse(datagram) catch e { return :invalid(Problem { message: e.message }) }
   match try parsed {
@@ -54,27 +79,48 @@ fn Dispatcher.next_number(self, caller: Str) -> Int {
   if @receipts.get(caller) is some(receipt) { receipt.number + 1 } else { 1 }
 }
 
+// A caller's next order is carried out, and that uses up its number for good. No other order
+// changes anything: a repeat of the latest gets the reply that it got before, and the rest are
+// refused.
+spec fn is_obeyed(order: Order, reply: Reply, earlier: Dispatcher, later: Dispatcher) -> Bool {
+  if is_due(order, earlier) {
+    is_carried_out(order.action, earlier.truck, later.truck)
+      and is_latest(order, later)
+      and is_acknowledged(order, reply, later)
+      and every other: Text {
+        other == order.caller or later.receipts.get(other) == earlier.receipts.get(other)
+      }
+  } else if is_latest(order, earlier) {
+    identical(later, earlier) and is_acknowledged(order, reply, earlier)
+  } else {
+    identical(later, earlier)
+      and reply is :refused(refused)
+      and refused.next_number == earlier.next_number(order.caller)
+  }
+}
+
+// Whether this is a caller's next order, with road for it and room for the caller.
+spec fn is_due(order: Order, dispatcher: Dispatcher) -> Bool {
+  order.number == dispatcher.next_number(order.caller)
+    and distance_of(order.action) <= dispatcher.truck.left_m()
+    and (order.number > 1 or dispatcher.receipts.size < max_callers)
+}
+
+spec fn is_latest(order: Order, dispatcher: Dispatcher) -> Bool {
+  dispatcher.receipts.get(order.caller) is some(receipt)
+    and receipt.number == order.number
+    and receipt.action == order.action
+}
+
+spec fn is_acknowledged(order: Order, reply: Reply, dispatcher: Dispatcher) -> Bool {
+  dispatcher.receipts.get(order.caller) is some(receipt)
+    and reply == :done(Done { caller: order.caller, number: order.number, status: receipt.status })
+}
+
 fn Dispatcher.obey(edit self, order: Order) -> Reply {
   claim is_same_trip(old @truck, @truck)
-
-  // Only a caller's next order changes anything, and that uses up its number for good.
-  claim if result is :done(_) and order.number == (old self).next_number(order.caller) {
-    @next_number(order.caller) == order.number + 1
-      and is_carried_out(order.action, old @truck, @truck)
-  } else {
-    identical(self, old self)
-  }
-
-  // A caller's next order is carried out, if there's road for it and room for the caller.
-  claim if order.number == (old self).next_number(order.caller)
-      and distance_of(order.action) <= (old @truck).left_m()
-      and (order.number > 1 or old @receipts.size < max_callers) {
-    result is :done(_)
-  }
-
-  claim every other: Text {
-    if other != order.caller { @next_number(other) == (old self).next_number(other) }
-  }
+  claim is_obeyed(order, result, old self, self)
+  claim if is_due(order, old self) { result is :done(reply) and reply.status == Status.of(@truck) }
 
   if @receipts.get(order.caller) is some(receipt) and receipt.number == order.number {
     if receipt.action != order.action { return @refuse(order, :number_reused) }

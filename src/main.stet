@@ -31,6 +31,9 @@ data Options is cli.Cli {
 // Answers one datagram at a time. Returns true if it was told to stop, and false if the socket
 // failed.
 fn serve(socket: net.Socket, take truck: Truck) -> Bool {
+  // A second dispatcher would have forgotten the record, and the orders that were carried out.
+  claim Dispatcher.new.calls.size == 1
+
   var dispatcher = Dispatcher.new(truck)
   loop {
     var datagram = List<u8>()
