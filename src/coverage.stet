@@ -26,9 +26,17 @@ pub data StretchReport {
 pub data Stretches is Json { from: Int, stretches: List<StretchReport>, next: Int? }
 
 pub fn stretches(truck: Truck, from: StretchNumber) -> Stretches {
-  claim every report in result.stretches {
-    1 <= report.number <= truck.route.legs.size
-      and (report.state is :treated) == is_all_treated(truck, truck.route.legs[report.number - 1])
+  claim result.from == from
+  claim every i, report in result.stretches {
+    report.number == from + i and is_true_report(report, truck)
+  }
+
+  // A page is full unless the route ends first, and the next one starts where it stops.
+  claim result.stretches.size == (truck.route.legs.size - from + 1).clamp(0, page_size)
+  claim if result.next is some(next) {
+    next == from + result.stretches.size and from < next <= truck.route.legs.size
+  } else {
+    from + result.stretches.size > truck.route.legs.size
   }
 
   last = min(from + page_size - 1, truck.route.legs.size)
@@ -40,6 +48,33 @@ pub fn stretches(truck: Truck, from: StretchNumber) -> Stretches {
     stretches: reports,
     next: if last < truck.route.legs.size { last + 1 } else { none },
   }
+}
+
+spec fn is_true_report(report: StretchReport, truck: Truck) -> Bool {
+  leg = truck.route.legs.get(report.number - 1) else return false
+  driven_m = truck.record.meters.size
+  driven = truck.record.meters[min(leg.start, driven_m)..min(leg.end, driven_m)]
+  report.name == leg.stretch.name
+    and (report.from_m, report.to_m) == (leg.start, leg.end)
+    and report.treated_m == driven.count(meter => meter.verdict() is :treated)
+    and report.undertreated_m == driven.count(meter => meter.verdict() is :undertreated)
+    and report.skipped_m == driven.count(meter => meter.verdict() is :skipped)
+    and report.salt_g == driven.sum(meter => meter.salt_g)
+    and is_true_state(report.state, truck, leg)
+}
+
+// This leaves `undertreated` for every other stretch that has been driven to its end.
+spec fn is_true_state(state: State, truck: Truck, leg: Leg) -> Bool {
+  (state is :ahead) == (truck.record.meters.size <= leg.start)
+    and (state is :underway) == (leg.start < truck.record.meters.size < leg.end)
+    and (state is :treated) == is_all_treated(truck, leg)
+    and (state is :skipped) == is_all_bare(truck, leg)
+}
+
+// Whether every meter of a leg has been driven, and got no salt.
+spec fn is_all_bare(truck: Truck, leg: Leg) -> Bool {
+  leg.end <= truck.record.meters.size
+    and every at in leg.start..leg.end { truck.record.meters[at].salt_g == 0 }
 }
 
 // Whether every meter of a leg has been driven, slowly enough for the belt, and got the full weight
@@ -55,8 +90,7 @@ spec fn is_all_treated(truck: Truck, leg: Leg) -> Bool {
 
 fn report_on(truck: Truck, number: StretchNumber) -> StretchReport {
   require number <= truck.route.legs.size
-  claim result.number == number
-  claim (result.state is :treated) == is_all_treated(truck, truck.route.legs[number - 1])
+  claim result.number == number and is_true_report(result, truck)
 
   leg = truck.route.legs[number - 1]
   driven_m = truck.record.driven_m()
