@@ -130,7 +130,7 @@ pub data Gaps is Json { from: Int, gaps: List<Gap>, next: Int? }
 
 pub fn gaps(truck: Truck, from: Position) -> Gaps {
   // Each gap is true to the record, and no two overlap.
-  claim every gap in result.gaps { is_recorded(gap, truck.record.meters) }
+  claim every gap in result.gaps { from <= gap.from_m and is_true_gap(gap, truck) }
   claim every i in 1..result.gaps.size { result.gaps[i - 1].to_m <= result.gaps[i].from_m }
 
   // No untreated meter is left out, and paging gets somewhere.
@@ -140,13 +140,19 @@ pub fn gaps(truck: Truck, from: Position) -> Gaps {
     from,
     result.next else truck.record.meters.size,
   )
-  claim if result.next is some(next) { next > from }
+  claim if result.next is some(next) {
+    result.gaps.size == page_size and from < result.gaps[page_size - 1].to_m <= next
+  }
+
+  claim result.from == from and result.gaps.size <= page_size
 
   var found = List<Gap>(), at = from
   while at < truck.record.driven_m() {
     // The gaps found so far are exactly the untreated meters before `at`.
     invariant is_complete(found, truck.record.meters, from, at)
-    invariant every gap in found { gap.to_m <= at and is_recorded(gap, truck.record.meters) }
+    invariant every gap in found {
+      from <= gap.from_m and gap.to_m <= at and is_true_gap(gap, truck)
+    }
 
     cause = truck.record.meters[at].cause else {
       at += 1
@@ -162,10 +168,19 @@ pub fn gaps(truck: Truck, from: Position) -> Gaps {
   Gaps { from, gaps: found, next: none }
 }
 
-spec fn is_recorded(gap: Gap, meters: [Meter]) -> Bool {
-  gap.from_m < gap.to_m <= meters.size and every at in gap.from_m..gap.to_m {
-    meters[at].verdict() == gap.verdict and meters[at].cause == gap.cause
-  }
+// A gap lies in the stretch that it names, and goes on for as long as the record is the same.
+spec fn is_true_gap(gap: Gap, truck: Truck) -> Bool {
+  leg = truck.route.legs.get(gap.stretch - 1) else return false
+  meters = truck.record.meters
+  limit = min(leg.end, meters.size)
+  gap.name == leg.stretch.name
+    and leg.start <= gap.from_m < gap.to_m <= limit
+    and (gap.to_m == limit or not is_described(meters[gap.to_m], gap))
+    and every at in gap.from_m..gap.to_m { is_described(meters[at], gap) }
+}
+
+spec fn is_described(meter: Meter, gap: Gap) -> Bool {
+  meter.verdict() == gap.verdict and meter.cause == gap.cause
 }
 
 spec fn is_complete(listed: [Gap], meters: [Meter], from: Int, to: Int) -> Bool {
@@ -176,7 +191,7 @@ spec fn is_complete(listed: [Gap], meters: [Meter], from: Int, to: Int) -> Bool 
 
 fn gap_from(truck: Truck, from_m: Position, cause: Cause) -> Gap {
   require from_m < truck.record.meters.size and truck.record.meters[from_m].cause == cause
-  claim result.from_m == from_m and is_recorded(result, truck.record.meters)
+  claim result.from_m == from_m and is_true_gap(result, truck)
 
   meters = truck.record.meters
   verdict = meters[from_m].verdict()
