@@ -55,6 +55,7 @@ A page has up to 20 stretches or gaps. If there are more, ask again from its `ne
 - Driving records each meter once, and no request changes what's been recorded. The status's three counts match the record, and add up to the meters driven.
 - The salt spread plus the salt left equals the salt loaded, to the gram, in the truck and in every status. The same goes for brine.
 - No meter that's driven too fast for the belt is called treated, and nor is its stretch. A meter is treated exactly when it got the full weight and width, and a stretch exactly when all of its meters did.
+- As each meter is recorded, it gets the first cause that's true of it.
 - The pages of stretches list each one once, in order, with its own name, place, totals and state. A stretch is called skipped exactly when all of it was driven and none of it got salt.
 - Each gap lies in the stretch that it names, and runs for just as long as the record has its verdict and cause there. The pages leave out no untreated meter.
 - An order does what it says. A drive records each of its meters at the order's speed, and a stop, a burst or a blockage changes just its own settings.
@@ -66,6 +67,5 @@ A page has up to 20 stretches or gaps. If there are more, ask again from its `ne
 
 - Reading requests and routes, and writing replies.
 - How much salt and brine the controller puts on each meter, which is compared with a plain model, and that a steady, safe speed treats everything once the belt has started.
-- That the right cause is recorded.
 - That the forecast of salt and brine is exact at a steady, safe speed.
 - Many callers at once, and the largest route, on which the slowest request takes about 0.1 s.

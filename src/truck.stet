@@ -98,6 +98,11 @@ pub spec fn is_same_trip(earlier: Truck, later: Truck) -> Bool {
 fn Truck.drive_meter(edit self, kmh: Speed) {
   require @left_m() > 0
   claim has_driven(old self, self, kmh, 1)
+  claim is_rightly_blamed(
+    @record.meters[old @record.meters.size],
+    @route.legs[@route.index_at(old @record.meters.size)].stretch,
+    old self,
+  )
 
   index = @route.index_at(@record.driven_m())
   setting = control.belt_setting(@route, index, @record.driven_m(), @burst_end, kmh)
@@ -113,11 +118,28 @@ fn Truck.drive_meter(edit self, kmh: Speed) {
   @rpm = throw.rpm
 }
 
+// Whether a meter's cause was true of the truck that came to it, and no earlier cause was.
+spec fn is_rightly_blamed(meter: Meter, stretch: Stretch, truck: Truck) -> Bool {
+  need_g = stretch.need_g()
+  has_weight = meter.salt_g >= need_g
+  is_empty = truck.salt_left_g < need_g
+  is_blocked = truck.blockage > 0
+  is_beyond_belt = need_g * meter.kmh * 1_000 > max_feed * 3_600
+  cause = meter.cause else return has_weight and not is_empty
+  match cause {
+    :hopper_empty => not has_weight and is_empty
+    :blocked => not (has_weight or is_empty) and is_blocked
+    :too_fast_for_belt => not (has_weight or is_empty or is_blocked) and is_beyond_belt
+    :belt_lagging => not (has_weight or is_empty or is_blocked or is_beyond_belt)
+    :too_fast_for_spinner => has_weight and meter.width_cm < stretch.width_cm
+  }
+}
+
 // Works out what falls on one meter, and judges the meter by that alone.
 fn Truck.spread(self, stretch: Stretch, kmh: Speed, feed: Feed, width_cm: Width) -> Meter {
   require width_cm <= stretch.width_cm
   claim result.kmh == kmh and result.salt_g <= @salt_left_g and result.brine_ml <= @brine_left_ml
-  claim is_fairly_judged(result, stretch)
+  claim is_fairly_judged(result, stretch) and is_rightly_blamed(result, stretch, self)
 
   need_g = stretch.need_g()
   salt_g: Dose = min(machine.past_blockage(machine.dose(feed, kmh), @blockage), @salt_left_g)
