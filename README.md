@@ -60,7 +60,8 @@ A page has up to 20 stretches or gaps. If there are more, ask again from its `ne
 - Each gap lies in the stretch that it names, and runs for just as long as the record has its verdict and cause there. The pages leave out no untreated meter.
 - An order does what it says. A drive records each of its meters at the order's speed, and a stop, a burst or a blockage changes just its own settings.
 - A caller's next order is carried out if there's road for it and room for the caller. No other datagram changes anything, so a copy of an order is never carried out again, whatever has arrived in between. A copy of the caller's latest order gets its first reply.
-- The salt is never said to last when the hopper holds less than the rest of the route asks for.
+- Told that the salt will last, a truck that goes on at that speed with no new burst never records `hopper_empty`, however it's stopped or blocked. Told that the brine will last, it wets all of its salt. For a truck that was standing, that speed is 40 km/h.
+- Neither is said to last when there's less than the rest of the route asks for.
 - No datagram can make the server panic.
 
 ## What's only tested

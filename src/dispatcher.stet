@@ -4,6 +4,8 @@ part proofs/dispatcher
 
 import json { Json }
 import ./coverage { Gaps, Stretches }
+import ./forecast { is_forecast_kept }
+import ./machine { Speed }
 import ./request { Action, Caller, Order, OrderNumber }
 import ./status { Status }
 import ./truck {
@@ -145,7 +147,9 @@ spec fn distance_of(action: Action) -> Int {
 // Whether the truck did just what was ordered, once.
 spec fn is_carried_out(action: Action, earlier: Truck, later: Truck) -> Bool {
   match action {
-    :drive(kmh, distance_m) => has_driven(earlier, later, kmh, distance_m)
+    :drive(kmh, distance_m) => {
+      has_driven(earlier, later, kmh, distance_m) and is_forecast_kept(earlier, later, kmh)
+    }
     :stop => has_stopped(earlier, later)
     :burst(distance_m) => has_begun_burst(earlier, later, distance_m)
     :set_blockage(blockage) => has_set_blockage(earlier, later, blockage)

@@ -1,44 +1,42 @@
 // Works out what the rest of the route will use, by a trial run of the belt. Adding up what the
 // stretches ask for would promise too much, since a lagging belt also spreads salt ahead of a
 // heavier stretch and after it.
+part proofs/forecast
+
 import ./control
 import ./machine { Feed, Speed }
-import ./route { Leg }
+import ./record { Meter }
+import ./route { Leg, Position, Route }
 import ./truck { Truck }
 
 // A truck that's standing is expected to go on at this speed.
 const usual_kmh: Speed = 40
 
+pub fn supposed_kmh(truck: Truck) -> Speed { truck.kmh else usual_kmh }
+
 pub data Needs { salt_g: Int, brine_ml: Int }
-
-// The least salt that could treat these legs from a meter on, in hundredths of a gram.
-pub spec fn least_salt_cg(legs: [Leg], from: Int) -> Int {
-  legs.sum(leg => least_for_leg_cg(leg, from))
-}
-
-spec fn least_for_leg_cg(leg: Leg, from: Int) -> Int {
-  meters_left(leg, from) * (leg.stretch.width_cm * leg.stretch.salt_g_per_m2)
-}
-
-spec fn meters_left(leg: Leg, from: Int) -> Int { max(leg.end - max(leg.start, from), 0) }
 
 // Supposes that the truck keeps its speed, with a clear chute and no new burst. A meter where the
 // belt would fall short counts for all that it needs, so driving too fast can't flatter the load.
 pub fn needs_to_finish(truck: Truck) -> Needs {
   claim 100 * result.salt_g >= least_salt_cg(truck.route.legs, truck.record.meters.size)
+  claim result.salt_g == still_needed(truck, supposed_kmh(truck)).salt_g
+  claim result.brine_ml == still_needed(truck, supposed_kmh(truck)).brine_ml
 
-  kmh = truck.kmh else usual_kmh
+  kmh = supposed_kmh(truck)
   driven_m = truck.record.driven_m()
   var feed: Feed = truck.feed, salt_g = 0, brine_ml = 0
   for index, leg in truck.route.legs {
     // The salt counted so far would cover the legs before this one.
     invariant 100 * salt_g >= least_salt_cg(truck.route.legs[..index], driven_m)
+    invariant is_partway(truck, kmh, first_meter_left(truck, index), feed, salt_g, brine_ml)
 
     need_g = leg.stretch.need_g()
     first = max(leg.start, driven_m)
     spec before_g = salt_g
     for meter in first..leg.end {
       invariant salt_g >= before_g + (meter - first) * need_g
+      invariant is_partway(truck, kmh, meter, feed, salt_g, brine_ml)
 
       setting = control.belt_setting(truck.route, index, meter, truck.burst_end, kmh)
       feed = machine.next_feed(feed, setting, kmh)
@@ -53,9 +51,60 @@ pub fn needs_to_finish(truck: Truck) -> Needs {
   Needs { salt_g, brine_ml }
 }
 
-// Stated by itself, since the prover is slow to find this product in the middle of the loop.
-proof fn covers_leg(leg: Leg, from: Int, need_g: Int, used_g: Int) {
-  require 100 * need_g >= leg.stretch.width_cm * leg.stretch.salt_g_per_m2
-  require used_g >= meters_left(leg, from) * need_g
-  claim 100 * used_g >= least_for_leg_cg(leg, from)
+pub spec data Amounts { salt_g: Int, brine_ml: Int }
+
+// What the trial run uses from a meter to the end of the route, if the belt comes to it at `feed`.
+spec fn trial_run(route: Route, burst_end: Position, kmh: Speed, from: Int, feed: Feed) -> Amounts {
+  decreases route.length_m - from
+  claim 0 <= result.salt_g <= 3 * result.brine_ml
+
+  if not (0 <= from < route.length_m) { return Amounts { salt_g: 0, brine_ml: 0 } }
+  index = route.index_at(from)
+  next = machine.next_feed(feed, control.belt_setting(route, index, from, burst_end, kmh), kmh)
+  used_g = max(machine.dose(next, kmh), route.legs[index].stretch.need_g())
+  rest = trial_run(route, burst_end, kmh, from + 1, next)
+  Amounts { salt_g: used_g + rest.salt_g, brine_ml: machine.brine_for(used_g) + rest.brine_ml }
 }
+
+pub spec fn still_needed(truck: Truck, kmh: Speed) -> Amounts {
+  trial_run(truck.route, truck.burst_end, kmh, truck.record.meters.size, truck.feed)
+}
+
+pub spec fn has_enough_salt(truck: Truck, kmh: Speed) -> Bool {
+  truck.salt_left_g >= still_needed(truck, kmh).salt_g
+}
+
+pub spec fn has_enough_brine(truck: Truck, kmh: Speed) -> Bool {
+  truck.brine_left_ml >= still_needed(truck, kmh).brine_ml
+}
+
+// A load that was enough for this speed still is, and didn't run short on the meters in between.
+pub spec fn is_forecast_kept(earlier: Truck, later: Truck, kmh: Speed) -> Bool {
+  (not has_enough_salt(earlier, kmh) or has_salt_lasted(earlier, later, kmh))
+    and (not has_enough_brine(earlier, kmh) or has_brine_lasted(earlier, later, kmh))
+}
+
+spec fn has_salt_lasted(earlier: Truck, later: Truck, kmh: Speed) -> Bool {
+  has_enough_salt(later, kmh)
+    and every meter in driven_between(earlier, later) { meter.cause != :hopper_empty }
+}
+
+spec fn has_brine_lasted(earlier: Truck, later: Truck, kmh: Speed) -> Bool {
+  has_enough_brine(later, kmh)
+    and every meter in driven_between(earlier, later) { 3 * meter.brine_ml >= meter.salt_g }
+}
+
+spec fn driven_between(earlier: Truck, later: Truck) -> [Meter] {
+  later.record.meters[min(earlier.record.meters.size, later.record.meters.size)..]
+}
+
+// The least salt that could treat these legs from a meter on, in hundredths of a gram.
+pub spec fn least_salt_cg(legs: [Leg], from: Int) -> Int {
+  legs.sum(leg => least_for_leg_cg(leg, from))
+}
+
+spec fn least_for_leg_cg(leg: Leg, from: Int) -> Int {
+  meters_left(leg, from) * (leg.stretch.width_cm * leg.stretch.salt_g_per_m2)
+}
+
+spec fn meters_left(leg: Leg, from: Int) -> Int { max(leg.end - max(leg.start, from), 0) }

@@ -42,3 +42,50 @@ test "the forecast is exactly what a truck at a steady, safe speed goes on to us
   expect truck.record.tally.salt_g - before.salt_g == needs.salt_g
   expect truck.record.tally.brine_ml - before.brine_ml == needs.brine_ml
 }
+
+type Percent = Int where 0 <= it <= 100
+type Step = drive(LaneLength) | stop | block(Percent)
+
+test "a load with nothing to spare lasts at any speed, through stops and blockages" (
+  lanes: List<Lane>,
+  start_kmh: Speed,
+  kmh: Speed,
+  burst_m: LaneLength,
+  steps: List<Step>,
+) {
+  route = Route.new([road(60)] + lanes.map(lane => lane.stretch()) + [road(5, 1_300, 40)])
+  ample = set_off(Truck.new(route, 1_000_000_000, 1_000_000_000), start_kmh, kmh, burst_m)
+  needs = needs_to_finish(ample)
+  salt_g = ample.record.tally.salt_g + needs.salt_g
+  brine_ml = ample.record.tally.brine_ml + needs.brine_ml
+
+  var truck = set_off(Truck.new(route, salt_g, brine_ml), start_kmh, kmh, burst_m)
+  expect (truck.salt_left_g, truck.brine_left_ml) == (needs.salt_g, needs.brine_ml)
+  for step in steps {
+    match step {
+      :drive(meters) => if meters < truck.left_m() { truck.drive(kmh, meters) }
+      :stop => truck.stop()
+      :block(percent) => truck.set_blockage(percent)
+    }
+  }
+
+  truck.drive(kmh, truck.left_m())
+  expect truck.record.meters.all(meter => meter.cause != :hopper_empty)
+  expect truck.record.meters.all(meter => 3 * Int(meter.brine_ml) >= meter.salt_g)
+}
+
+// Leaves the belt still catching up with a change of speed, and a burst under way.
+fn set_off(take truck: Truck, start_kmh: Speed, kmh: Speed, burst_m: LaneLength) -> Truck {
+  var moving = truck
+  moving.drive(start_kmh, 50)
+  moving.drive(kmh, 1)
+  moving.burst(burst_m)
+  moving
+}
+
+test "a truck that's standing is expected to go on at 40 km/h" {
+  var truck = truck_on([road(100), road(100, 900, 20)])
+  standing = needs_to_finish(truck)
+  truck.drive(40, 200)
+  expect standing.salt_g == truck.record.meters.sum(meter => max(Int(meter.salt_g), 140))
+}

@@ -1,6 +1,6 @@
 // The state of the trip, as callers see it.
 import json { Json }
-import ./forecast { least_salt_cg }
+import ./forecast { has_enough_brine, has_enough_salt, least_salt_cg, supposed_kmh }
 import ./truck { Truck }
 
 pub data Status is Json {
@@ -38,9 +38,16 @@ pub fn Status.of(truck: Truck) -> Status {
   claim result.brine_loaded_ml == truck.brine_loaded_ml
   claim result.brine_left_ml == truck.brine_left_ml
 
-  claim if result.salt_will_last {
-    100 * truck.salt_left_g >= least_salt_cg(truck.route.legs, truck.record.meters.size)
-  }
+  claim result.kmh == (truck.kmh else 0)
+  claim result.salt_will_last == has_enough_salt(truck, supposed_kmh(truck))
+  claim result.brine_will_last == has_enough_brine(truck, supposed_kmh(truck))
+  claim result.salt_will_last == (result.salt_left_g >= result.salt_needed_g)
+  claim result.brine_will_last == (result.brine_left_ml >= result.brine_needed_ml)
+
+  // Whatever the trial run makes of it, the load isn't said to last if the road asks for more.
+  spec least_cg = least_salt_cg(truck.route.legs, truck.record.meters.size)
+  claim if result.salt_will_last { 100 * truck.salt_left_g >= least_cg }
+  claim if result.brine_will_last { 3 * 100 * truck.brine_left_ml >= least_cg }
 
   needs = forecast.needs_to_finish(truck)
   tally = truck.record.tally

@@ -1,5 +1,6 @@
 // The truck on its route. Every change to the trip goes through this module.
 import ./control
+import ./forecast { is_forecast_kept }
 import ./machine { Blockage, Dose, Feed, Rpm, Speed, is_too_fast_for_belt, max_feed }
 import ./record { Cause, Meter, Record }
 import ./route { Distance, Position, Route, Stretch, Width }
@@ -72,6 +73,7 @@ pub fn Truck.drive(edit self, kmh: Speed, distance_m: Distance) fails PastEnd {
   claim fails == (distance_m > (old self).left_m())
   claim if fails { identical(self, old self) }
   claim if succeeds { has_driven(old self, self, kmh, distance_m) }
+  claim is_forecast_kept(old self, self, kmh)
 
   if distance_m > @left_m() { fail PastEnd {} }
   for _ in 0..distance_m { @drive_meter(kmh) }
@@ -98,6 +100,7 @@ pub spec fn is_same_trip(earlier: Truck, later: Truck) -> Bool {
 fn Truck.drive_meter(edit self, kmh: Speed) {
   require @left_m() > 0
   claim has_driven(old self, self, kmh, 1)
+  claim is_forecast_kept(old self, self, kmh)
   claim is_rightly_blamed(
     @record.meters[old @record.meters.size],
     @route.legs[@route.index_at(old @record.meters.size)].stretch,

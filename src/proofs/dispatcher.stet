@@ -27,3 +27,47 @@ pub fn is_done_once(
   again = server.answer(datagram)
   proof_only(identical(server, before) and (again == first or again is some(:refused(_))))
 }
+
+// Told that the salt will last, a truck that goes on at that speed with no new burst never finds
+// its hopper empty, however it's stopped or blocked. Told that the brine will, it wets all its
+// salt.
+pub fn does_load_last(take dispatcher: Dispatcher, datagrams: [List<u8>]) -> ProofOnly<Bool> {
+  claim result
+
+  var server = dispatcher
+  told = Status.of(server.truck)
+  kmh = Speed.of(told.kmh) else 40
+  spec start = server.truck
+  for datagram in datagrams {
+    invariant is_same_trip(start, server.truck) and is_forecast_kept(start, server.truck, kmh)
+
+    if is_unforeseen(datagram, kmh) { break }
+    spec before = server.truck
+    proof forecast.slower_start_needs_no_more(
+      before.route,
+      before.burst_end,
+      kmh,
+      before.record.meters.size,
+      0,
+      before.feed,
+    )
+    _ = server.answer(datagram)
+  }
+
+  spec driven = server.truck.record.meters[told.driven_m..]
+  proof_only(
+    (not told.salt_will_last or every meter in driven { meter.cause != :hopper_empty })
+      and (not told.brine_will_last or every meter in driven { 3 * meter.brine_ml >= meter.salt_g })
+  )
+}
+
+// Whether a datagram orders a burst, or a drive at another speed.
+fn is_unforeseen(datagram: [u8], kmh: Speed) -> Bool {
+  parsed = request.parse(datagram) catch _ { return false }
+  some(:order(order)) = parsed else return false
+  match order.action {
+    :drive(ordered_kmh, _) => ordered_kmh != kmh
+    :burst(_) => true
+    :stop | :set_blockage(_) => false
+  }
+}
