@@ -1,9 +1,10 @@
 // Compares the server's answers with a slow, plain spreader that shares none of its code.
 import json
-import ./coverage { Gaps }
+import random
+import ./coverage { Gap, Gaps, State, StretchReport, Stretches }
 import ./dispatcher { Dispatcher }
-import ./route { Route }
-import ./samples { road }
+import ./record { Cause, Verdict }
+import ./route { Route, Stretch }
 import ./status { Status }
 import ./truck { Truck }
 
@@ -22,48 +23,87 @@ table Road | width_cm: Int | g_per_m2: Int {
 // `again` is the network's copy of an earlier datagram.
 type Step = drive(Kmh, Length) | stop | burst(Length) | block(Percent) | again(u8)
 
+// One meter of the route, and the number of its stretch.
+data Place { road: Road, stretch: Int }
+
+// What happened to one meter.
+data Mark { salt_g: Int, brine_ml: Int, verdict: Verdict, cause: Cause? }
+
 data Model {
-  roads: List<Road>,  // one for each meter
+  places: List<Place>,
   salt_g: Int,
   brine_ml: Int,
+  kmh: Int = 0,
   feed: Int = 0,
+  rpm: Int = 0,
   blocked: Int = 0,
   burst_m: Int = 0,
-  verdicts: List<Text> = [],
+  marks: List<Mark> = [],
 }
 
-fn Model.drive_meter(edit self, kmh: Int) {
-  here = @verdicts.size
-  change = 3_600 / kmh
-  var setting = 0
-  for distance, ahead in @roads[here..] {
-    aim_g = (ahead.width_cm * ahead.g_per_m2).ceil_div(100)
-      * if distance < @burst_m { 2 } else { 1 }
-    setting = max(setting, min((aim_g * kmh * 1_000).ceil_div(3_600), 4_000) - distance * change)
+fn Road.need_g(self) -> Int { (@width_cm * @g_per_m2).ceil_div(100) }
+
+fn name_of(stretch: Int) -> Text { "B{4_000 + stretch}" }
+
+// The belt's setting for each meter that's left, worked out backward from the end of the route.
+fn Model.settings(self, kmh: Int) -> List<Int> {
+  var settings = List<Int>(), setting = 0
+  for distance, place in reverse @places[@marks.size..] {
+    aim_g = place.road.need_g() * if distance < @burst_m { 2 } else { 1 }
+    setting = max(min((aim_g * kmh * 1_000).ceil_div(3_600), 4_000), setting - 3_600 / kmh)
+    settings.push(setting)
   }
 
-  @feed += (setting - @feed).clamp(-change, change)
-  grams = min(@feed * 3_600 / (kmh * 1_000) * (100 - @blocked) / 100, @salt_g)
-  @salt_g -= grams
-  @brine_ml -= min(grams.ceil_div(3), @brine_ml)
-  @burst_m = max(@burst_m - 1, 0)
-
-  (width_cm, g_per_m2) = (@roads[here].width_cm, @roads[here].g_per_m2)
-  is_treated = grams * 100 >= width_cm * g_per_m2 and width_cm <= 1_400 - 4 * kmh
-  @verdicts.push(
-    if is_treated { "treated" } else if grams > 0 { "undertreated" } else { "skipped" }
-  )
+  settings.reversed()
 }
+
+fn Model.drive(edit self, kmh: Int, meters: Int) {
+  for setting in @settings(kmh).first_items(meters) { @drive_meter(kmh, setting) }
+}
+
+fn Model.drive_meter(edit self, kmh: Int, setting: Int) {
+  road = @places[@marks.size].road
+  change = 3_600 / kmh
+  @kmh = kmh
+  @feed += (setting - @feed).clamp(-change, change)
+  @rpm = min(road.width_cm + 4 * kmh, 1_400)
+
+  salt_g = min(@feed * 3_600 / (kmh * 1_000) * (100 - @blocked) / 100, @salt_g)
+  brine_ml = min(salt_g.ceil_div(3), @brine_ml)
+  is_short = salt_g * 100 < road.width_cm * road.g_per_m2
+  faults: List<(Bool, Cause)> = [
+    (@salt_g < road.need_g(), :hopper_empty),
+    (is_short and @blocked > 0, :blocked),
+    (road.need_g() * kmh * 1_000 > 4_000 * 3_600, :too_fast_for_belt),
+    (is_short, :belt_lagging),
+    (road.width_cm > 1_400 - 4 * kmh, :too_fast_for_spinner),
+  ]
+  cause = faults.first_where(fault => fault.0).map(fault => fault.1)
+  verdict: Verdict = if salt_g == 0 {
+    :skipped
+  } else if cause is none {
+    :treated
+  } else {
+    :undertreated
+  }
+
+  @marks.push(Mark { salt_g, brine_ml, verdict, cause })
+  @salt_g -= salt_g
+  @brine_ml -= brine_ml
+  @burst_m = max(@burst_m - 1, 0)
+}
+
+fn Model.left_m(self) -> Int { @places.size - @marks.size }
 
 // Returns false for a step that should change nothing.
 fn Model.obey(edit self, step: Step) -> Bool {
   match step {
     :drive(kmh, meters) => {
-      if @verdicts.size + meters > @roads.size { return false }
-      for _ in 0..meters { @drive_meter(kmh) }
+      if meters > @left_m() { return false }
+      @drive(kmh, meters)
     }
-    :stop => @feed = 0
-    :burst(meters) => @burst_m = max(@burst_m, meters)
+    :stop => self = Model { ..self, kmh: 0, feed: 0, rpm: 0 }
+    :burst(meters) => @burst_m = max(@burst_m, min(meters, @left_m()))
     :block(percent) => @blocked = percent
     :again(_) => return false
   }
@@ -71,38 +111,141 @@ fn Model.obey(edit self, step: Step) -> Bool {
   true
 }
 
+// The grams for each meter that's left, found by sending a second truck on with plenty of salt.
+fn Model.forecast(self) -> List<Int> {
+  var scout = Model { ..self, salt_g: 1_000_000_000, blocked: 0 }
+  scout.drive(if @kmh == 0 { 40 } else { @kmh }, @left_m())
+  List.filled_by(@left_m(), distance => {
+    at = @marks.size + distance
+    max(scout.marks[at].salt_g, @places[at].road.need_g())
+  })
+}
+
+fn count_of(marks: [Mark], verdict: Verdict) -> Int { marks.count(mark => mark.verdict == verdict) }
+
+fn Model.status(self) -> Status {
+  salt_spread_g = @marks.sum(mark => mark.salt_g)
+  brine_sprayed_ml = @marks.sum(mark => mark.brine_ml)
+  doses = @forecast()
+  salt_needed_g = doses.sum()
+  brine_needed_ml = doses.sum(grams => grams.ceil_div(3))
+  Status {
+    route_m: @places.size,
+    driven_m: @marks.size,
+    treated_m: count_of(@marks, :treated),
+    undertreated_m: count_of(@marks, :undertreated),
+    skipped_m: count_of(@marks, :skipped),
+    kmh: @kmh,
+    belt_g_per_s: @feed,
+    spinner_rpm: @rpm,
+    blocked_percent: @blocked,
+    burst_left_m: @burst_m,
+    salt_loaded_g: salt_spread_g + @salt_g,
+    salt_spread_g,
+    salt_left_g: @salt_g,
+    brine_loaded_ml: brine_sprayed_ml + @brine_ml,
+    brine_sprayed_ml,
+    brine_left_ml: @brine_ml,
+    salt_needed_g,
+    brine_needed_ml,
+    salt_will_last: salt_needed_g <= @salt_g,
+    brine_will_last: brine_needed_ml <= @brine_ml,
+  }
+}
+
+fn Model.stretches(self) -> List<StretchReport> {
+  var reports = List<StretchReport>(), from_m = 0
+  for places in @places.chunks_by(place => place.stretch) {
+    to_m = from_m + places.size
+    marks = @marks[min(from_m, @marks.size)..min(to_m, @marks.size)]
+    state: State = if count_of(marks, :treated) == places.size {
+      :treated
+    } else if count_of(marks, :skipped) == places.size {
+      :skipped
+    } else if marks.size == places.size {
+      :undertreated
+    } else if marks.size > 0 {
+      :underway
+    } else {
+      :ahead
+    }
+
+    reports.push(StretchReport {
+      number: places[0].stretch,
+      name: name_of(places[0].stretch),
+      from_m,
+      to_m,
+      state,
+      treated_m: count_of(marks, :treated),
+      undertreated_m: count_of(marks, :undertreated),
+      skipped_m: count_of(marks, :skipped),
+      salt_g: marks.sum(mark => mark.salt_g),
+    })
+
+    from_m = to_m
+  }
+
+  reports
+}
+
+fn Model.gaps(self) -> List<Gap> {
+  var gaps = List<Gap>()
+  for at, mark in @marks {
+    cause = mark.cause else continue
+    stretch = @places[at].stretch
+    var gap = Gap {
+      from_m: at,
+      to_m: at + 1,
+      stretch,
+      name: name_of(stretch),
+      verdict: mark.verdict,
+      cause,
+    }
+
+    if gaps.last() is some(last) and last == Gap { ..gap, from_m: last.from_m, to_m: at } {
+      gap.from_m = last.from_m
+      _ = gaps.pop()
+    }
+
+    gaps.push(gap)
+  }
+
+  gaps
+}
+
 fn ask(edit server: Dispatcher, line: Str) -> Text {
   json.encode(server.answer(line) else panic("there was no reply"))
 }
 
-// What a caller would make of all the pages of gaps.
-fn verdicts_from_gaps(edit server: Dispatcher, driven_m: Size) -> List<Text> {
-  var verdicts: List<Text> = List.filled(driven_m, "treated"), from = 0
+fn all_stretches(edit server: Dispatcher) -> List<StretchReport> {
+  var reports = List<StretchReport>(), from = 1
   loop {
-    page = json.decode<Gaps>(ask(edit server, "gaps {from}"))
-    for gap in page.gaps {
-      for meter in gap.from_m..gap.to_m { verdicts[meter] = gap.verdict.name }
-    }
-
-    from = page.next else return verdicts
+    page = json.decode<Stretches>(ask(edit server, "stretches {from}"))
+    reports += page.stretches
+    from = page.next else return reports
   }
 }
 
-test "the server agrees with a plain spreader, whatever is repeated" (
-  plan: List<(Road, Length)>,
-  steps: List<Step>,
-  salt_g: Supply,
-  brine_ml: Supply,
-) {
-  stretches = [(Road.trunk, Length(40))] + plan
-  route = Route.new(stretches.map(((kind, meters)) => road(meters, kind.width_cm, kind.g_per_m2)))
-  var server = Dispatcher.new(Truck.new(route, salt_g, brine_ml))
-  var model = Model {
-    roads: stretches.flat_map(((kind, meters)) => List.filled(meters, kind)),
-    salt_g,
-    brine_ml,
+fn all_gaps(edit server: Dispatcher) -> List<Gap> {
+  var gaps = List<Gap>(), from = 0
+  loop {
+    page = json.decode<Gaps>(ask(edit server, "gaps {from}"))
+    gaps += page.gaps
+    from = page.next else return gaps
+  }
+}
+
+// Returns the model as the steps leave it.
+fn compare(plan: [(Road, Length)], steps: [Step], salt_g: Int, brine_ml: Int) -> Model {
+  var stretches = List<Stretch>(), model = Model { places: [], salt_g, brine_ml }
+  for (road, length_m) in plan {
+    number = stretches.size + 1
+    (width_cm, salt_g_per_m2) = (road.width_cm, road.g_per_m2)
+    stretches.push(Stretch { name: name_of(number), length_m, width_cm, salt_g_per_m2 })
+    model.places.grow_by(length_m, Place { road, stretch: number })
   }
 
+  var server = Dispatcher.new(Truck.new(Route.new(stretches), salt_g, brine_ml))
   var carried_out: List<Text> = []
   for step in steps {
     number = carried_out.size + 1
@@ -120,11 +263,37 @@ test "the server agrees with a plain spreader, whatever is repeated" (
 
     _ = ask(edit server, line)
     if model.obey(step) { carried_out.push(line) }
-
-    status = json.decode<Status>(ask(edit server, "status"))
-    expect (status.driven_m, status.belt_g_per_s) == (model.verdicts.size, model.feed)
-    expect (status.salt_left_g, status.brine_left_ml) == (model.salt_g, model.brine_ml)
+    expect json.decode<Status>(ask(edit server, "status")) == model.status()
   }
 
-  expect verdicts_from_gaps(edit server, model.verdicts.size) == model.verdicts
+  expect all_stretches(edit server) == model.stretches()
+  expect all_gaps(edit server) == model.gaps()
+  model
+}
+
+test "the server agrees with a plain spreader, whatever is repeated" (
+  plan: List<(Road, Length)>,
+  steps: List<Step>,
+  salt_g: Supply,
+  brine_ml: Supply,
+) {
+  _ = compare([(Road.trunk, Length(40))] + plan, steps, salt_g, brine_ml)
+}
+
+// Generated trips are seldom long enough to fill a page.
+test "they agree on a long night, with several pages and every cause and state" {
+  var rng = random.new(3)
+  plan = List.filled_by(70, _ => (Road.all[rng.below(4)], Length(1 + rng.below(20))))
+  steps = List.filled_by(120, _ => match rng.below(10) {
+    0 => Step.stop
+    1 => :burst(1 + rng.below(40))
+    2 | 3 => :block([0, 0, 0, 30, 100][rng.below(5)])
+    4 => :again(u8(rng.below(256)))
+    else => :drive([10, 20, 30, 60, 120][rng.below(5)], 1 + rng.below(20))
+  })
+
+  model = compare(plan, steps, 80_000, 20_000)
+  expect model.gaps().size > 40
+  expect Cause.all.all(cause => model.gaps().any(gap => gap.cause == cause))
+  expect State.all.all(state => model.stretches().any(report => report.state == state))
 }
