@@ -20,7 +20,7 @@ SPEC.md is a short brief. These are the choices that the owner is likeliest to w
 
 ## Other rules
 - A drive that would pass the end of the route is refused whole. A burst that would just ends there.
-- A refused order doesn't use up its number. Only a caller's latest order gets its reply again, and an older one is `out_of_order`.
+- A refused order doesn't use up its number, so a copy of one that came early is carried out if it arrives in its turn. Only a caller's latest order gets its reply again, and an older one is `out_of_order`.
 - Bursts don't add up: the one that ends later stands. A meter in a burst is judged by the route's weight, not the doubled one.
 - Salt that a blockage holds back stays in the hopper, and the belt isn't sped up to make up for it.
 - No salt is spilled at a stop, and the belt then starts from rest.

@@ -67,6 +67,7 @@ A page has up to 20 stretches or gaps. If there are more, ask again from its `ne
 ## What's only tested
 
 - Reading requests and routes, and writing replies.
-- How much salt and brine the controller puts on each meter, which is compared with a plain model, and that a steady, safe speed treats everything once the belt has started.
+- How much salt and brine the controller puts on each meter, how wide it throws, and the reason that a refusal gives. Every reply to three callers, who repeat and misnumber their orders, is compared with a plain model's.
+- That a steady, safe speed treats everything once the belt has started.
 - That the forecast of salt and brine is exact at a steady, safe speed.
 - Many callers at once, and the largest route, on which the slowest request takes about 0.1 s.

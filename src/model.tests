@@ -2,7 +2,7 @@
 import json
 import random
 import ./coverage { Gap, Gaps, State, StretchReport, Stretches }
-import ./dispatcher { Dispatcher }
+import ./dispatcher { Dispatcher, Done, Reason, Refused, Reply }
 import ./record { Cause, Verdict }
 import ./route { Route, Stretch }
 import ./status { Status }
@@ -20,8 +20,15 @@ table Road | width_cm: Int | g_per_m2: Int {
   junction | 1_300         | 10
 }
 
-// `again` is the network's copy of an earlier datagram.
-type Step = drive(Kmh, Length) | stop | burst(Length) | block(Percent) | again(u8)
+type Caller = ann | bob | cai
+type Action = drive(Kmh, Length) | stop | burst(Length) | block(Percent)
+type Slip = Int where -2 <= it <= 1
+
+// `again` is the network's copy of an earlier datagram, and `slipped` is an order whose number may
+// be off.
+type Step = next(Caller, Action) | slipped(Caller, Slip, Action) | again(u8)
+
+data Order { caller: Caller, number: Int, action: Action }
 
 // One meter of the route, and the number of its stretch.
 data Place { road: Road, stretch: Int }
@@ -39,6 +46,7 @@ data Model {
   blocked: Int = 0,
   burst_m: Int = 0,
   marks: List<Mark> = [],
+  log: List<(Order, Reply)> = [],  // every order that was carried out
 }
 
 fn Road.need_g(self) -> Int { (@width_cm * @g_per_m2).ceil_div(100) }
@@ -95,20 +103,33 @@ fn Model.drive_meter(edit self, kmh: Int, setting: Int) {
 
 fn Model.left_m(self) -> Int { @places.size - @marks.size }
 
-// Returns false for a step that should change nothing.
-fn Model.obey(edit self, step: Step) -> Bool {
-  match step {
-    :drive(kmh, meters) => {
-      if meters > @left_m() { return false }
-      @drive(kmh, meters)
-    }
+fn Model.next_number(self, caller: Caller) -> Int {
+  1 + @log.count(entry => entry.0.caller == caller)
+}
+
+fn Model.obey(edit self, order: Order) -> Reply {
+  latest = @log.last_where(entry => entry.0.caller == order.caller)
+  if latest is some((earlier, reply)) and earlier.number == order.number {
+    return if earlier == order { reply } else { @refusal(order, :number_reused) }
+  }
+
+  if order.number != @next_number(order.caller) { return @refusal(order, :out_of_order) }
+  match order.action {
+    :drive(_, meters) if meters > @left_m() => return @refusal(order, :past_end)
+    :drive(kmh, meters) => @drive(kmh, meters)
     :stop => self = Model { ..self, kmh: 0, feed: 0, rpm: 0 }
     :burst(meters) => @burst_m = max(@burst_m, min(meters, @left_m()))
     :block(percent) => @blocked = percent
-    :again(_) => return false
   }
 
-  true
+  reply = Reply.done(Done { caller: order.caller.name, number: order.number, status: @status() })
+  @log.push((order, reply))
+  reply
+}
+
+fn Model.refusal(self, order: Order, reason: Reason) -> Reply {
+  next_number = @next_number(order.caller)
+  :refused(Refused { caller: order.caller.name, number: order.number, reason, next_number })
 }
 
 // The grams for each meter that's left, found by sending a second truck on with plenty of salt.
@@ -213,6 +234,18 @@ fn Model.gaps(self) -> List<Gap> {
   gaps
 }
 
+fn Order.line(self) -> Text {
+  action: Text = match @action {
+    :drive(kmh, meters) => "drive {kmh} {meters}"
+    :stop => "stop"
+    :burst(meters) => "burst {meters}"
+    :block(0) => "clear"
+    :block(percent) => "block {percent}"
+  }
+
+  "{@caller.name} {@number} {action}"
+}
+
 fn ask(edit server: Dispatcher, line: Str) -> Text {
   json.encode(server.answer(line) else panic("there was no reply"))
 }
@@ -246,23 +279,19 @@ fn compare(plan: [(Road, Length)], steps: [Step], salt_g: Int, brine_ml: Int) ->
   }
 
   var server = Dispatcher.new(Truck.new(Route.new(stretches), salt_g, brine_ml))
-  var carried_out: List<Text> = []
+  var sent = List<Order>()
   for step in steps {
-    number = carried_out.size + 1
-    line: Text = match step {
-      :drive(kmh, meters) => "ann {number} drive {kmh} {meters}"
-      :stop => "ann {number} stop"
-      :burst(meters) => "ann {number} burst {meters}"
-      :block(percent) => "ann {number} block {percent}"
-      :again(index) => if carried_out.is_empty() {
-        continue
-      } else {
-        carried_out[index % carried_out.size]
+    order = match step {
+      :next(caller, action) => Order { caller, number: model.next_number(caller), action }
+      :slipped(caller, slip, action) => {
+        Order { caller, number: max(model.next_number(caller) + slip, 1), action }
       }
+      :again(_) if sent.is_empty() => continue
+      :again(age) => sent[sent.size - 1 - age % sent.size]
     }
 
-    _ = ask(edit server, line)
-    if model.obey(step) { carried_out.push(line) }
+    sent.push(order)
+    expect ask(edit server, order.line()) == json.encode(model.obey(order))
     expect json.decode<Status>(ask(edit server, "status")) == model.status()
   }
 
@@ -271,7 +300,7 @@ fn compare(plan: [(Road, Length)], steps: [Step], salt_g: Int, brine_ml: Int) ->
   model
 }
 
-test "the server agrees with a plain spreader, whatever is repeated" (
+test "the server agrees with a plain spreader, whoever calls and whatever is repeated" (
   plan: List<(Road, Length)>,
   steps: List<Step>,
   salt_g: Supply,
@@ -282,14 +311,22 @@ test "the server agrees with a plain spreader, whatever is repeated" (
 
 // Generated trips are seldom long enough to fill a page.
 test "they agree on a long night, with several pages and every cause and state" {
-  var rng = random.new(3)
+  var rng = random.new(4)
   plan = List.filled_by(70, _ => (Road.all[rng.below(4)], Length(1 + rng.below(20))))
-  steps = List.filled_by(120, _ => match rng.below(10) {
-    0 => Step.stop
-    1 => :burst(1 + rng.below(40))
-    2 | 3 => :block([0, 0, 0, 30, 100][rng.below(5)])
-    4 => :again(u8(rng.below(256)))
-    else => :drive([10, 20, 30, 60, 120][rng.below(5)], 1 + rng.below(20))
+  steps = List.filled_by(160, _ => {
+    caller = Caller.all[rng.below(3)]
+    action: Action = match rng.below(9) {
+      0 => :stop
+      1 => :burst(1 + rng.below(40))
+      2 | 3 => :block([0, 0, 0, 30, 100][rng.below(5)])
+      else => :drive([10, 20, 30, 60, 120][rng.below(5)], 1 + rng.below(20))
+    }
+
+    match rng.below(6) {
+      0 => Step.again(u8(rng.below(8)))
+      1 => :slipped(caller, rng.below(4) - 2, action)
+      else => :next(caller, action)
+    }
   })
 
   model = compare(plan, steps, 80_000, 20_000)
