@@ -55,7 +55,7 @@ A page has up to 20 stretches or gaps. If there are more, ask again from its `ne
 - Driving records each meter once, and no request changes what's been recorded. The status's three counts match the record, and add up to the meters driven.
 - The salt spread plus the salt left equals the salt loaded, to the gram, in the truck and in every status. The same goes for brine.
 - No meter that's driven too fast for the belt is called treated, and nor is its stretch. A meter is treated exactly when it got the full weight and width, and a stretch exactly when all of its meters did.
-- As each meter is recorded, it gets the first cause that's true of it.
+- As each meter is recorded, it's credited with no more salt than the lagging belt got through the chute, and no more width than the spinner threw. It gets the first cause that's true of it.
 - The pages of stretches list each one once, in order, with its own name, place, totals and state. A stretch is called skipped exactly when all of it was driven and none of it got salt.
 - Each gap lies in the stretch that it names, and runs for just as long as the record has its verdict and cause there. The pages leave out no untreated meter.
 - An order does what it says. A drive records each of its meters at the order's speed, and a stop, a burst or a blockage changes just its own settings.

@@ -40,8 +40,14 @@ pub fn dose(feed: Feed, kmh: Speed) -> Dose {
 // The part of a dose that gets past a blockage. The rest falls back into the hopper.
 pub fn past_blockage(carried_g: Dose, blockage: Blockage) -> Dose {
   claim result <= carried_g
+  claim 100 * result <= carried_g * (100 - blockage) < 100 * (result + 1)
 
   carried_g * (100 - blockage) / 100
+}
+
+// Whether the belt can get this much salt through the chute while the truck drives one meter.
+pub spec fn can_deliver(salt_g: Int, feed: Feed, blockage: Blockage, kmh: Speed) -> Bool {
+  100 * salt_g <= dose(feed, kmh) * (100 - blockage)
 }
 
 // The milliliters of brine that wet this much salt on its way to the spinner.
@@ -58,6 +64,7 @@ pub fn feed_for(grams: u32, kmh: Speed) -> Feed {
 // How much the feed can rise or fall while the truck drives one meter.
 pub fn feed_change_per_meter(kmh: Speed) -> Int {
   claim 18 <= result <= 3_600
+  claim result * kmh * 1_000 <= feed_change_per_second * 3_600
 
   feed_change_per_second * 18 / (5 * kmh)
 }

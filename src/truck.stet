@@ -101,11 +101,15 @@ fn Truck.drive_meter(edit self, kmh: Speed) {
   require @left_m() > 0
   claim has_driven(old self, self, kmh, 1)
   claim is_forecast_kept(old self, self, kmh)
-  claim is_rightly_blamed(
-    @record.meters[old @record.meters.size],
-    @route.legs[@route.index_at(old @record.meters.size)].stretch,
-    old self,
-  )
+
+  // A meter is judged by the weight and the width in its record, so those mustn't be more than the
+  // machine could deliver.
+  spec at = old @record.meters.size
+  claim (@feed - old @feed).abs() <= machine.feed_change_per_meter(kmh)
+  claim machine.can_deliver(@record.meters[at].salt_g, @feed, @blockage, kmh)
+  claim @record.meters[at].width_cm <= @rpm - 4 * kmh
+
+  claim is_rightly_blamed(@record.meters[at], @route.legs[@route.index_at(at)].stretch, old self)
 
   index = @route.index_at(@record.driven_m())
   setting = control.belt_setting(@route, index, @record.driven_m(), @burst_end, kmh)
@@ -142,6 +146,7 @@ spec fn is_rightly_blamed(meter: Meter, stretch: Stretch, truck: Truck) -> Bool 
 fn Truck.spread(self, stretch: Stretch, kmh: Speed, feed: Feed, width_cm: Width) -> Meter {
   require width_cm <= stretch.width_cm
   claim result.kmh == kmh and result.salt_g <= @salt_left_g and result.brine_ml <= @brine_left_ml
+  claim machine.can_deliver(result.salt_g, feed, @blockage, kmh)
   claim is_fairly_judged(result, stretch) and is_rightly_blamed(result, stretch, self)
 
   need_g = stretch.need_g()
