@@ -46,6 +46,7 @@ pub fn Dispatcher.new(take truck: Truck) -> Dispatcher {
 
 // Returns none for a datagram that gets no reply.
 pub fn Dispatcher.answer(edit self, datagram: [u8]) -> Reply? {
+  claim terminates
   claim is_same_trip(old @truck, @truck)
   claim if result is not some(:done(_)) { identical(self, old self) }
   claim if request.parse(datagram) returns some(:order(order)) {

@@ -2,6 +2,7 @@
 import json
 import tasks
 import server/scenarios { checkpoint, run_command, send_sigterm, udp_connect_to, write_bytes }
+import ./dispatcher { Refused, Reply }
 import ./status { Status }
 
 with scenarios
@@ -116,18 +117,32 @@ test "a mistake is explained, and noise is ignored" {
     expect send(invalid) == ""
     expect send("ann 1 drive 36 100".pad_end(513)) == ""
     expect status().driven_m == 0
+
+    expect send("ann 1 drive 36 100".pad_end(512)).starts_with(`{"type":"done"`)
   })
 }
 
 test "callers who drive at once, and repeat themselves, have each order carried out once" {
   with_server(() => {
-    _ = simulate(only: [], () => tasks.map_index(6, i => {
-      for number in 1..=2 {
-        _ = send("caller{i / 2} {number} drive 36 10", socket: "socket{i}")
-      }
+    replies = simulate(only: [], () => tasks.map_index(6, i => {
+      [1, 2].map(number => send("caller{i / 2} {number} drive 36 10", socket: "socket{i}"))
     }))
 
     expect status().driven_m == 60
+
+    // Each order has 10 m of its own, and both of its senders are told so.
+    var ends_m = Set<Int>()
+    for i, pair in replies {
+      expect pair[1] == replies[i - i % 2][1]
+      for reply in pair {
+        match json.decode<Reply>(reply) {
+          :done(done) => _ = ends_m.add(done.status.driven_m)
+          other => expect other is :refused(Refused { number: 1, reason: :out_of_order, .. })
+        }
+      }
+    }
+
+    expect ends_m == Set.of([10, 20, 30, 40, 50, 60])
   })
 }
 
@@ -137,10 +152,21 @@ test "a bad route is refused at the start, with the reason" {
     (valley_and_pass.replace("600", "0"), "length_m"),
     (valley_and_pass.replace("600", "1000000"), "longer than 1000000 m"),
     (valley_and_pass.replace("width_cm", "width_m"), "width_"),
+    (valley_and_pass.replace("700", "5001"), "width_cm"),
+    (valley_and_pass.replace(": 20", ": 1001"), "salt_g_per_m2"),
+    (valley_and_pass.replace("Bwlch", "a".repeat(121)), "name"),
   )
   scenarios.run(main, autostart: false, files: [("route.json", contents)], () => {
     ended = run_command(arguments)
     expect ended.exit_code == 2 and ended.stderr.contains(reason)
+  })
+}
+
+test "a load that's out of range is refused at the start" {
+  (amount, flag) = each(("200000", "--salt-g"), ("50000", "--brine-ml"))
+  scenarios.run(main, autostart: false, files: [("route.json", valley_and_pass)], () => {
+    ended = run_command(arguments.replace(amount, each("-1", "1000000001")))
+    expect ended.exit_code == 2 and ended.stderr.contains(flag)
   })
 }
 
