@@ -150,6 +150,8 @@ pub fn gaps(truck: Truck, from: Position) -> Gaps {
   while at < truck.record.driven_m() {
     // The gaps found so far are exactly the untreated meters before `at`.
     invariant is_complete(found, truck.record.meters, from, at)
+
+    // Each is true, and lies behind `at`, so the next one can't overlap it.
     invariant every gap in found {
       from <= gap.from_m and gap.to_m <= at and is_true_gap(gap, truck)
     }

@@ -64,7 +64,7 @@ pub fn feed_for(grams: u32, kmh: Speed) -> Feed {
 // How much the feed can rise or fall while the truck drives one meter.
 pub fn feed_change_per_meter(kmh: Speed) -> Int {
   claim 18 <= result <= 3_600
-  claim result * kmh * 1_000 <= feed_change_per_second * 3_600
+  claim result * kmh * 1_000 <= feed_change_per_second * 3_600 < (result + 1) * kmh * 1_000
 
   feed_change_per_second * 18 / (5 * kmh)
 }
