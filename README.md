@@ -62,12 +62,14 @@ A page has up to 20 stretches or gaps. If there are more, ask again from its `ne
 - A caller's next order is carried out if there's road for it and room for the caller. No other datagram changes anything, so a copy of an order is never carried out again, whatever has arrived in between. A copy of the caller's latest order gets its first reply.
 - Told that the salt will last, a truck that goes on at that speed with no new burst never records `hopper_empty`, however it's stopped or blocked. Told that the brine will last, it wets all of its salt. For a truck that was standing, that speed is 40 km/h.
 - Neither is said to last when there's less than the rest of the route asks for.
-- No datagram can make the server panic.
+- No datagram can make the server panic, and working out its reply always ends.
+
+The claims about orders and forecasts begin with the request as it was read, and end with the reply before it's written as JSON. A forecast holds from when its status was made, and the reply to a repeated order has the status from the first time. src/proofs/dispatcher.stet states these two rules for any run of datagrams.
 
 ## What's only tested
 
-- Reading requests and routes, and writing replies.
-- How much salt and brine the controller puts on each meter, how wide it throws, and the reason that a refusal gives. Every reply to three callers, who repeat and misnumber their orders, is compared with a plain model's.
+- Reading requests, routes and options, writing replies, and passing datagrams between the socket and the dispatcher. That includes empty, broken and oversized datagrams, over real sockets.
+- Where the controller sets the belt and the spinner, and so just how much salt and brine each meter gets. Also the settings and the route's length that a status shows, and the reason that a refusal gives. Every reply to three callers, who repeat and misnumber their orders, is compared with a plain model's.
 - That a steady, safe speed treats everything once the belt has started.
-- That the forecast of salt and brine is exact at a steady, safe speed.
+- That the forecast asks for no more than it should: at a steady, safe speed, it's exactly what goes on to be used.
 - Many callers at once, and the largest route, on which the slowest request takes about 0.1 s.
