@@ -64,7 +64,7 @@ A page has up to 20 stretches or gaps. If there are more, ask again from its `ne
 - Neither is said to last when there's less than the rest of the route asks for.
 - No datagram can make the server panic, and working out its reply always ends.
 
-The claims about orders and forecasts begin with the request as it was read, and end with the reply before it's written as JSON. A forecast holds from when its status was made, and the reply to a repeated order has the status from the first time. src/proofs/dispatcher.stet states these two rules for any run of datagrams.
+The claims about orders and forecasts begin with the request as it was read, and end with the reply before it's written as JSON. A forecast holds from when its status was made, and the reply to a repeated order has the status from the first time. src/proofs/dispatcher.stet has the proofs, for any run of datagrams, that an order is done once and that the load lasts.
 
 ## What's only tested
 
