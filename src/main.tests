@@ -82,6 +82,18 @@ test "a long burst is seen to empty the hopper before the route ends, and then i
   })
 }
 
+test "a load that ran out isn't said to last once the route has ended" {
+  with_server(() => {
+    _ = send("ann 1 burst 1000")
+    _ = send("ann 2 drive 36 999")
+    expect status() is Status { salt_left_g: 0, brine_left_ml: 0, .. }
+    expect status() is Status { salt_will_last: false, brine_will_last: false, .. }
+
+    _ = send("ann 3 drive 36 1")
+    expect status() is Status { salt_will_last: false, brine_will_last: false, .. }
+  })
+}
+
 test "a caller can ask how each stretch was treated" {
   with_server(() => {
     _ = send("ann 1 drive 36 600")
