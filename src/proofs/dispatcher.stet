@@ -28,9 +28,9 @@ pub fn is_done_once(
   proof_only(identical(server, before) and (again == first or again is some(:refused(_))))
 }
 
-// Told that the salt will last, a truck that goes on at that speed with no new burst never finds
-// its hopper empty, however it's stopped or blocked. Told that the brine will, it wets all its
-// salt.
+// Told that the salt will last, a truck that goes on at that speed with no new burst finds its
+// hopper empty on no meter of its trip, behind it or ahead, however it's stopped or blocked. Told
+// that the brine will, it wets all the salt of its trip.
 pub fn does_load_last(take dispatcher: Dispatcher, datagrams: [List<u8>]) -> ProofOnly<Bool> {
   claim result
 
@@ -54,7 +54,7 @@ pub fn does_load_last(take dispatcher: Dispatcher, datagrams: [List<u8>]) -> Pro
     _ = server.answer(datagram)
   }
 
-  spec driven = server.truck.record.meters[told.driven_m..]
+  spec driven = server.truck.record.meters
   proof_only(
     (not told.salt_will_last or every meter in driven { meter.cause != :hopper_empty })
       and (not told.brine_will_last or every meter in driven { 3 * meter.brine_ml >= meter.salt_g })
