@@ -15,7 +15,7 @@ SPEC.md is a short brief. These are the choices that the owner is likeliest to w
 3. A stretch driven too fast for the belt is never called treated.
 4. A meter is called treated only if it got the full weight of salt across the full width, and a stretch only if all of its meters did.
 5. An order is carried out once, however often the network delivers it, and one that's refused changes nothing.
-6. Nobody is told that the salt will last when the rest of the route needs more than the hopper holds. Told that it will, a truck that goes on at that speed with no new burst never runs short. The same goes for brine.
+6. Nobody is told that the salt will last when the rest of the route needs more than the hopper holds, or when it has already run short. Told that it will, a truck that goes on at that speed with no new burst never runs short. The same goes for brine.
 7. No datagram can bring the server down and lose the record.
 
 ## Other rules

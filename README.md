@@ -49,6 +49,7 @@ A page has up to 20 stretches or gaps. If there are more, ask again from its `ne
 - The spinner throws up to 14 m, less 4 cm for each km/h.
 - Each 3 g of salt is wetted with 1 ml of brine, rounded up on each meter.
 - The forecast supposes that the truck keeps its speed, or 40 km/h if it's standing, with a clear chute and no new burst. A meter where the belt would fall short counts for all that it needs.
+- Once a meter has been recorded as `hopper_empty`, `salt_will_last` stays false, and once a meter's salt has gone short of brine, so does `brine_will_last`. So at the end of the route, they say whether the load did last.
 
 ## What's proved
 
@@ -61,7 +62,7 @@ A page has up to 20 stretches or gaps. If there are more, ask again from its `ne
 - An order does what it says. A drive records each of its meters at the order's speed, and a stop, a burst or a blockage changes just its own settings.
 - A caller's next order is carried out if there's road for it and room for the caller. No other datagram changes anything, so a copy of an order is never carried out again, whatever has arrived in between. A copy of the caller's latest order gets its first reply.
 - Told that the salt will last, a truck that goes on at that speed with no new burst never records `hopper_empty`, however it's stopped or blocked. Told that the brine will last, it wets all of its salt. For a truck that was standing, that speed is 40 km/h.
-- Neither is said to last when there's less than the rest of the route asks for.
+- Neither is said to last when there's less than the rest of the route asks for, or when it has already run short.
 - No datagram can make the server panic, and working out its reply always ends.
 
 The claims about orders and forecasts begin with the request as it was read, and end with the reply before it's written as JSON. A forecast holds from when its status was made, and the reply to a repeated order has the status from the first time. src/proofs/dispatcher.stet has the proofs, for any run of datagrams, that an order is done once and that the load lasts.

@@ -70,11 +70,11 @@ pub spec fn still_needed(truck: Truck, kmh: Speed) -> Amounts {
   trial_run(truck.route, truck.burst_end, kmh, truck.record.meters.size, truck.feed)
 }
 
-pub spec fn has_enough_salt(truck: Truck, kmh: Speed) -> Bool {
+spec fn has_enough_salt(truck: Truck, kmh: Speed) -> Bool {
   truck.salt_left_g >= still_needed(truck, kmh).salt_g
 }
 
-pub spec fn has_enough_brine(truck: Truck, kmh: Speed) -> Bool {
+spec fn has_enough_brine(truck: Truck, kmh: Speed) -> Bool {
   truck.brine_left_ml >= still_needed(truck, kmh).brine_ml
 }
 

@@ -169,8 +169,9 @@ fn Model.status(self) -> Status {
     brine_left_ml: @brine_ml,
     salt_needed_g,
     brine_needed_ml,
-    salt_will_last: salt_needed_g <= @salt_g,
-    brine_will_last: brine_needed_ml <= @brine_ml,
+    salt_will_last: salt_needed_g <= @salt_g and @marks.all(mark => mark.cause != :hopper_empty),
+    brine_will_last: brine_needed_ml <= @brine_ml
+      and brine_sprayed_ml == @marks.sum(mark => mark.salt_g.ceil_div(3)),
   }
 }
 

@@ -1,6 +1,7 @@
 // The state of the trip, as callers see it.
 import json { Json }
-import ./forecast { has_enough_brine, has_enough_salt, least_salt_cg, supposed_kmh }
+import ./forecast { least_salt_cg, still_needed, supposed_kmh }
+import ./machine
 import ./truck { Truck }
 
 pub data Status is Json {
@@ -39,10 +40,16 @@ pub fn Status.of(truck: Truck) -> Status {
   claim result.brine_left_ml == truck.brine_left_ml
 
   claim result.kmh == (truck.kmh else 0)
-  claim result.salt_will_last == has_enough_salt(truck, supposed_kmh(truck))
-  claim result.brine_will_last == has_enough_brine(truck, supposed_kmh(truck))
-  claim result.salt_will_last == (result.salt_left_g >= result.salt_needed_g)
-  claim result.brine_will_last == (result.brine_left_ml >= result.brine_needed_ml)
+  claim result.salt_needed_g == still_needed(truck, supposed_kmh(truck)).salt_g
+  claim result.brine_needed_ml == still_needed(truck, supposed_kmh(truck)).brine_ml
+
+  // A load will last if there's enough for the road ahead, and there was for the road behind.
+  claim result.salt_will_last
+    == (result.salt_left_g >= result.salt_needed_g
+      and every meter in truck.record.meters { meter.cause != :hopper_empty })
+  claim result.brine_will_last
+    == (result.brine_left_ml >= result.brine_needed_ml
+      and every meter in truck.record.meters { 3 * meter.brine_ml >= meter.salt_g })
 
   // Whatever the trial run makes of it, the load isn't said to last if the road asks for more.
   spec least_cg = least_salt_cg(truck.route.legs, truck.record.meters.size)
@@ -51,6 +58,9 @@ pub fn Status.of(truck: Truck) -> Status {
 
   needs = forecast.needs_to_finish(truck)
   tally = truck.record.tally
+  has_salt_run_short = truck.record.meters.any(meter => meter.cause == :hopper_empty)
+  has_brine_run_short =
+    truck.record.meters.any(meter => meter.brine_ml < machine.brine_for(meter.salt_g))
   Status {
     route_m: truck.route.length_m,
     driven_m: truck.record.driven_m(),
@@ -70,7 +80,7 @@ pub fn Status.of(truck: Truck) -> Status {
     brine_left_ml: truck.brine_left_ml,
     salt_needed_g: needs.salt_g,
     brine_needed_ml: needs.brine_ml,
-    salt_will_last: truck.salt_left_g >= needs.salt_g,
-    brine_will_last: truck.brine_left_ml >= needs.brine_ml,
+    salt_will_last: truck.salt_left_g >= needs.salt_g and not has_salt_run_short,
+    brine_will_last: truck.brine_left_ml >= needs.brine_ml and not has_brine_run_short,
   }
 }

@@ -7,3 +7,19 @@ test "a load that's just enough will last, and one that's a gram or a milliliter
   expect status.salt_will_last == (salt_g == 1_400)
   expect status.brine_will_last == (brine_ml == 470)
 }
+
+test "the answer holds to the end of the route, where the last gram or milliliter is used" {
+  (salt_g, brine_ml) = (each(1_399, 1_400), each(469, 470))
+  var truck = Truck.new(Route.new([road(10)]), salt_g, brine_ml)
+  truck.drive(9, each(1..=10))
+  status = Status.of(truck)
+  expect status.salt_will_last == (salt_g == 1_400)
+  expect status.brine_will_last == (brine_ml == 470)
+}
+
+test "salt that was too little for one stretch hasn't lasted, though it would do for the next" {
+  var truck = Truck.new(Route.new([road(1), road(10, 100, 1)]), 139, 100)
+  truck.drive(36, 1)
+  expect Status.of(truck)
+    is Status { salt_left_g: 129, salt_needed_g: 10, salt_will_last: false, .. }
+}
