@@ -40,6 +40,7 @@ pub type Dispatcher { pub readonly truck: Truck, receipts: Map<Text, Receipt> = 
 
 pub fn Dispatcher.new(take truck: Truck) -> Dispatcher {
   claim identical(result.truck, truck) and result.receipts.is_empty()
+  claim every caller: Text { result.next_number(caller) == 1 }
 
   Dispatcher { truck }
 }
@@ -89,6 +90,7 @@ spec fn is_obeyed(order: Order, reply: Reply, earlier: Dispatcher, later: Dispat
   if is_due(order, earlier) {
     is_carried_out(order.action, earlier.truck, later.truck)
       and is_latest(order, later)
+      and later.next_number(order.caller) == order.number + 1
       and is_acknowledged(order, reply, later)
       and every other: Text {
         other == order.caller or later.receipts.get(other) == earlier.receipts.get(other)
@@ -98,6 +100,7 @@ spec fn is_obeyed(order: Order, reply: Reply, earlier: Dispatcher, later: Dispat
   } else {
     identical(later, earlier)
       and reply is :refused(refused)
+      and (refused.caller, refused.number) == (order.caller, order.number)
       and refused.next_number == earlier.next_number(order.caller)
   }
 }
