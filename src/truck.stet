@@ -51,6 +51,9 @@ pub fn Truck.new(take route: Route, salt_g: Load, brine_ml: Load) -> Truck {
   claim result.route == route and result.record.meters.is_empty()
   claim result.salt_loaded_g == salt_g and result.brine_loaded_ml == brine_ml
 
+  // It starts at rest, with a clear chute and no burst.
+  claim result is Truck { kmh: none, feed: 0, rpm: 0, blockage: 0, burst_end: 0, .. }
+
   Truck {
     route,
     record: Record.new(),
