@@ -23,7 +23,7 @@ The last reply, spaced out here, shows the belt getting going, and then the firs
 
 ## The protocol
 
-A request is one line in one datagram, and its reply is one line of JSON. An order is `CALLER NUMBER ACTION`. Each caller picks a name that begins with an ASCII letter, and numbers its orders 1, 2, 3 and so on. If no reply comes, send the same order again: it gets its first reply, and isn't carried out twice.
+A request is one line in one datagram, and its reply is one line of JSON. An order is `CALLER NUMBER ACTION`. Each caller picks a name that begins with an ASCII letter, and numbers its orders 1, 2, 3 and so on. Wait for each reply before you send the next order. If none comes, send the same order again: it gets its first reply, and isn't carried out twice.
 
 | Action | What it does |
 |-|-|
@@ -60,7 +60,7 @@ A page has up to 20 stretches or gaps. If there are more, ask again from its `ne
 - The pages of stretches list each one once, in order, with its own name, place, totals and state. A stretch is called skipped exactly when all of it was driven and none of it got salt.
 - Each gap lies in the stretch that it names, and runs for just as long as the record has its verdict and cause there. The pages leave out no untreated meter.
 - An order does what it says. A drive records each of its meters at the order's speed, and a stop, a burst or a blockage changes just its own settings.
-- A caller's next order is carried out if there's road for it and room for the caller. No other datagram changes anything, so a copy of an order is never carried out again, whatever has arrived in between. A copy of the caller's latest order gets its first reply.
+- A caller's next order, counting from 1, is carried out if there's road for it and room for the caller. No other datagram changes anything, so a copy of an order is never carried out again, whatever has arrived in between. A copy of the caller's latest order gets its first reply.
 - Told that the salt will last, a truck that goes on at that speed with no new burst never records `hopper_empty`, however it's stopped or blocked. Told that the brine will last, it wets all of its salt. For a truck that was standing, that speed is 40 km/h.
 - Neither is said to last when there's less than the rest of the route asks for, or when it has already run short.
 - No datagram can make the server panic, and working out its reply always ends.
@@ -70,7 +70,7 @@ The claims about orders and forecasts begin with the request as it was read, and
 ## What's only tested
 
 - Reading requests, routes and options, writing replies, and passing datagrams between the socket and the dispatcher. That includes empty, broken and oversized datagrams, over real sockets.
-- Where the controller sets the belt and the spinner, and so just how much salt and brine each meter gets. Also the settings and the route's length that a status shows, and the reason that a refusal gives. Every reply to three callers, who repeat and misnumber their orders, is compared with a plain model's.
+- Where the controller sets the belt and the spinner, and so just how much salt and brine each meter gets. That includes the doubling in a burst. Also the settings and the route's length that a status shows, the reason that a refusal gives, and the machine's figures, such as the belt's limit, which the claims share with the code. Every reply to three callers, who repeat and misnumber their orders, is compared with a plain model's.
 - That a steady, safe speed treats everything once the belt has started.
 - That the forecast asks for no more than it should: at a steady, safe speed, it's exactly what goes on to be used.
 - Many callers at once, and the largest route, on which the slowest request takes about 0.1 s.
