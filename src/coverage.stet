@@ -20,6 +20,7 @@ pub data StretchReport {
   undertreated_m: Int,
   skipped_m: Int,
   salt_g: Int,
+  max_kmh: Int,
 }
 
 // `next` is where the next page starts, if there is one.
@@ -60,6 +61,7 @@ spec fn is_true_report(report: StretchReport, truck: Truck) -> Bool {
     and report.undertreated_m == driven.count(meter => meter.verdict() is :undertreated)
     and report.skipped_m == driven.count(meter => meter.verdict() is :skipped)
     and report.salt_g == driven.sum(meter => meter.salt_g)
+    and report.max_kmh == machine.max_kmh(leg.stretch)
     and is_true_state(report.state, truck, leg)
 }
 
@@ -106,6 +108,7 @@ fn report_on(truck: Truck, number: StretchNumber) -> StretchReport {
     undertreated_m: tally.undertreated_m,
     skipped_m: tally.skipped_m,
     salt_g: tally.salt_g,
+    max_kmh: machine.max_kmh(leg.stretch),
   }
 }
 

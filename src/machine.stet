@@ -7,12 +7,13 @@ pub const max_feed = 4_000              // grams a second
 pub const max_dose = max_feed * 18 / 5  // from a full belt at 1 km/h
 const feed_change_per_second = 1_000
 const max_rpm = 1_400
+const top_kmh = 200
 const salt_g_per_brine_ml = 3
 
 // Each rpm throws the salt 1 cm wider, and the slipstream takes back this many for each km/h.
 const slipstream_cm_per_kmh = 4
 
-pub type Speed = Int where 1 <= it <= 200
+pub type Speed = Int where 1 <= it <= top_kmh
 
 // How fast the belt runs, in grams a second.
 pub type Feed = Int where 0 <= it <= max_feed
@@ -88,4 +89,20 @@ pub fn throw_for(width_cm: Width, kmh: Speed) -> Throw {
   slipstream_cm = slipstream_cm_per_kmh * kmh
   rpm = min(width_cm + slipstream_cm, max_rpm)
   Throw { rpm, width_cm: rpm - slipstream_cm }
+}
+
+// The highest speed at which the machine can treat a stretch, or 0 if there's none.
+pub fn max_kmh(stretch: Stretch) -> Int {
+  claim 0 <= result <= 200
+  claim every kmh: Speed { can_treat(stretch, kmh) == (kmh <= result) }
+
+  belt_kmh = max_dose / stretch.need_g()
+  spinner_kmh = max(max_rpm - stretch.width_cm, 0) / slipstream_cm_per_kmh
+  min(min(belt_kmh, spinner_kmh), top_kmh)
+}
+
+// Whether the belt's limit gives a stretch its weight at this speed, and the spinner its width.
+spec fn can_treat(stretch: Stretch, kmh: Speed) -> Bool {
+  100 * dose(max_feed, kmh) >= stretch.width_cm * stretch.salt_g_per_m2
+    and throw_for(stretch.width_cm, kmh).width_cm == stretch.width_cm
 }

@@ -1,3 +1,5 @@
+import ./samples { road }
+
 // At 36 km/h a meter takes a tenth of a second.
 expect dose(1_400, 36) == 140
 expect dose(1_409, 36) == 140
@@ -20,4 +22,13 @@ test "the spinner turns faster as the truck does, until it can't hold the width"
   expect throw_for(1_200, 10) == Throw { rpm: 1_240, width_cm: 1_200 }
   expect throw_for(1_200, 50) == Throw { rpm: 1_400, width_cm: 1_200 }
   expect throw_for(1_200, 51) == Throw { rpm: 1_400, width_cm: 1_196 }
+}
+
+test "a stretch's top speed is set by the truck, the belt or the spinner" {
+  expect max_kmh(road(1, 100, 1)) == 200
+  expect max_kmh(road(1, 1_000, 40)) == 36
+  expect max_kmh(road(1, 730, 15)) == 130  // 109.5 g counts as 110.
+  expect max_kmh(road(1, 1_200, 5)) == 50
+  expect max_kmh(road(1, 1_396, 1_000)) == 1
+  expect max_kmh(road(1, each(1_397, 1_400, 5_000), each(1, 1_000))) == 0
 }

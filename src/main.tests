@@ -100,9 +100,9 @@ test "a caller can ask how each stretch was treated" {
     expect send("stretches").trim()
       == `{"type":"stretches","from":1,"stretches":[`
         + `{"number":1,"name":"Cwm Tâf","from_m":0,"to_m":600,"state":"undertreated",`
-        + `"treated_m":587,"undertreated_m":13,"skipped_m":0,"salt_g":83240},`
+        + `"treated_m":587,"undertreated_m":13,"skipped_m":0,"salt_g":83240,"max_kmh":102},`
         + `{"number":2,"name":"Bwlch","from_m":600,"to_m":1000,"state":"ahead",`
-        + `"treated_m":0,"undertreated_m":0,"skipped_m":0,"salt_g":0}]}`
+        + `"treated_m":0,"undertreated_m":0,"skipped_m":0,"salt_g":0,"max_kmh":72}]}`
   })
 }
 

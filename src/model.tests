@@ -51,6 +51,14 @@ data Model {
 
 fn Road.need_g(self) -> Int { (@width_cm * @g_per_m2).ceil_div(100) }
 
+fn Road.max_kmh(self) -> Int {
+  for kmh in reverse 1..201 {
+    if @need_g() * kmh * 1_000 <= 4_000 * 3_600 and @width_cm <= 1_400 - 4 * kmh { return kmh }
+  }
+
+  0
+}
+
 fn name_of(stretch: Int) -> Text { "B{4_000 + stretch}" }
 
 // The belt's setting for each meter that's left, worked out backward from the end of the route.
@@ -202,6 +210,7 @@ fn Model.stretches(self) -> List<StretchReport> {
       undertreated_m: count_of(marks, :undertreated),
       skipped_m: count_of(marks, :skipped),
       salt_g: marks.sum(mark => mark.salt_g),
+      max_kmh: places[0].road.max_kmh(),
     })
 
     from_m = to_m
