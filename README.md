@@ -31,8 +31,9 @@ A request is one line in one datagram, and its reply is one line of JSON. An ord
 | `stop` | Halts the truck, and with it the belt and the spinner |
 | `burst METERS` | Doubles the salt for the next meters |
 | `block PERCENT`, `clear` | Blocks that much of the chute, or clears it |
+| `refill SALT_G BRINE_ML` | Adds to the load of a truck that's standing. A trip can load up to 1,000,000,000 of each in all |
 
-An order's reply has the `type` `done`, with a `status`, or `refused`, with the caller's `next_number` and a `reason`: `out_of_order`, `number_reused`, `past_end` or `too_many_callers`. A line that can't be read gets `invalid`, with a `message`.
+An order's reply has the `type` `done`, with a `status`, or `refused`, with the caller's `next_number` and a `reason`: `out_of_order`, `number_reused`, `too_many_callers`, `past_end` for a drive, or `moving` or `too_much` for a refill. A line that can't be read gets `invalid`, with a `message`.
 
 | Query | What it returns |
 |-|-|
@@ -49,7 +50,7 @@ A page has up to 20 stretches or gaps. If there are more, ask again from its `ne
 - The spinner throws up to 14 m, less 4 cm for each km/h.
 - Each 3 g of salt is wetted with 1 ml of brine, rounded up on each meter.
 - The forecast supposes that the truck keeps its speed, or 40 km/h if it's standing, with a clear chute and no new burst. A meter where the belt would fall short counts for all that it needs.
-- Once a meter has been recorded as `hopper_empty`, `salt_will_last` stays false, and once a meter's salt has gone short of brine, so does `brine_will_last`. So at the end of the route, they say whether the load did last.
+- Once a meter has been recorded as `hopper_empty`, `salt_will_last` stays false until a refill adds some salt. Once a meter's salt has gone short of brine, so does `brine_will_last`, until a refill adds some brine. So at the end of the route, they say whether the latest load did last.
 
 ## What's proved
 

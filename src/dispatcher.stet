@@ -9,7 +9,8 @@ import ./machine { Speed }
 import ./request { Action, Caller, Order, OrderNumber }
 import ./status { Status }
 import ./truck {
-  PastEnd, Truck, has_begun_burst, has_driven, has_set_blockage, has_stopped, is_same_trip,
+  Refusal, Truck, can_refill, has_begun_burst, has_driven, has_refilled, has_set_blockage,
+  has_stopped, is_same_trip,
 }
 
 // A caller is never forgotten, since a late copy of its first order would then be carried out
@@ -26,7 +27,13 @@ pub type Reply =
 
 pub Reply is Json { tag = :member("type") }
 
-pub type Reason = out_of_order | number_reused | past_end | too_many_callers
+pub type Reason = out_of_order | number_reused | too_many_callers | past_end | moving | too_much
+
+table reason_for(refusal: Refusal) -> Reason {
+  :past_end => :past_end
+  :moving   => :moving
+  :too_much => :too_much
+}
 
 pub data Done { caller: Text, number: Int, status: Status }
 pub data Refused { caller: Text, number: Int, reason: Reason, next_number: Int }
@@ -105,10 +112,10 @@ spec fn is_obeyed(order: Order, reply: Reply, earlier: Dispatcher, later: Dispat
   }
 }
 
-// Whether this is a caller's next order, with road for it and room for the caller.
+// Whether this is a caller's next order, the truck can do it, and there's room for the caller.
 spec fn is_due(order: Order, dispatcher: Dispatcher) -> Bool {
   order.number == dispatcher.next_number(order.caller)
-    and distance_of(order.action) <= dispatcher.truck.left_m()
+    and is_possible(order.action, dispatcher.truck)
     and (order.number > 1 or dispatcher.receipts.size < max_callers)
 }
 
@@ -138,14 +145,18 @@ fn Dispatcher.obey(edit self, order: Order) -> Reply {
     return @refuse(order, :too_many_callers)
   }
 
-  carry_out(edit @truck, order.action) catch PastEnd {} { return @refuse(order, :past_end) }
+  carry_out(edit @truck, order.action) catch e { return @refuse(order, reason_for(e)) }
   status = Status.of(@truck)
   @receipts[order.caller] = Receipt { number: order.number, action: order.action, status }
   done(order, status)
 }
 
-spec fn distance_of(action: Action) -> Int {
-  if action is :drive(_, distance_m) { distance_m } else { 0 }
+spec fn is_possible(action: Action, truck: Truck) -> Bool {
+  match action {
+    :drive(_, distance_m) => distance_m <= truck.left_m()
+    :refill(salt_g, brine_ml) => can_refill(truck, salt_g, brine_ml)
+    :stop | :burst(_) | :set_blockage(_) => true
+  }
 }
 
 // Whether the truck did just what was ordered, once.
@@ -157,13 +168,14 @@ spec fn is_carried_out(action: Action, earlier: Truck, later: Truck) -> Bool {
     :stop => has_stopped(earlier, later)
     :burst(distance_m) => has_begun_burst(earlier, later, distance_m)
     :set_blockage(blockage) => has_set_blockage(earlier, later, blockage)
+    :refill(salt_g, brine_ml) => has_refilled(earlier, later, salt_g, brine_ml)
   }
 }
 
-fn carry_out(edit truck: Truck, action: Action) fails PastEnd {
+fn carry_out(edit truck: Truck, action: Action) fails Refusal {
   claim is_same_trip(old truck, truck)
   claim if fails { identical(truck, old truck) }
-  claim fails == (distance_of(action) > (old truck).left_m())
+  claim succeeds == is_possible(action, old truck)
   claim if succeeds { is_carried_out(action, old truck, truck) }
 
   match action {
@@ -171,6 +183,7 @@ fn carry_out(edit truck: Truck, action: Action) fails PastEnd {
     :stop => truck.stop()
     :burst(distance_m) => truck.burst(distance_m)
     :set_blockage(blockage) => truck.set_blockage(blockage)
+    :refill(salt_g, brine_ml) => truck.refill(salt_g, brine_ml)
   }
 }
 

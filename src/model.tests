@@ -21,7 +21,7 @@ table Road | width_cm: Int | g_per_m2: Int {
 }
 
 type Caller = ann | bob | cai
-type Action = drive(Kmh, Length) | stop | burst(Length) | block(Percent)
+type Action = drive(Kmh, Length) | stop | burst(Length) | block(Percent) | refill(Supply, Supply)
 type Slip = Int where -2 <= it <= 1
 
 // `again` is the network's copy of an earlier datagram, and `slipped` is an order whose number may
@@ -45,6 +45,8 @@ data Model {
   rpm: Int = 0,
   blocked: Int = 0,
   burst_m: Int = 0,
+  since_salt: List<Mark> = [],  // what has happened since salt was last added
+  since_brine: List<Mark> = [],
   marks: List<Mark> = [],
   log: List<(Order, Reply)> = [],  // every order that was carried out
 }
@@ -103,10 +105,20 @@ fn Model.drive_meter(edit self, kmh: Int, setting: Int) {
     :undertreated
   }
 
-  @marks.push(Mark { salt_g, brine_ml, verdict, cause })
+  mark = Mark { salt_g, brine_ml, verdict, cause }
+  @marks.push(mark)
+  @since_salt.push(mark)
+  @since_brine.push(mark)
   @salt_g -= salt_g
   @brine_ml -= brine_ml
   @burst_m = max(@burst_m - 1, 0)
+}
+
+fn Model.refill(edit self, salt_g: Int, brine_ml: Int) {
+  @salt_g += salt_g
+  @brine_ml += brine_ml
+  if salt_g > 0 { @since_salt.clear() }
+  if brine_ml > 0 { @since_brine.clear() }
 }
 
 fn Model.left_m(self) -> Int { @places.size - @marks.size }
@@ -128,6 +140,8 @@ fn Model.obey(edit self, order: Order) -> Reply {
     :stop => self = Model { ..self, kmh: 0, feed: 0, rpm: 0 }
     :burst(meters) => @burst_m = max(@burst_m, min(meters, @left_m()))
     :block(percent) => @blocked = percent
+    :refill(_, _) if @kmh > 0 => return @refusal(order, :moving)
+    :refill(salt_g, brine_ml) => @refill(salt_g, brine_ml)
   }
 
   reply = Reply.done(Done { caller: order.caller.name, number: order.number, status: @status() })
@@ -177,9 +191,10 @@ fn Model.status(self) -> Status {
     brine_left_ml: @brine_ml,
     salt_needed_g,
     brine_needed_ml,
-    salt_will_last: salt_needed_g <= @salt_g and @marks.all(mark => mark.cause != :hopper_empty),
+    salt_will_last: salt_needed_g <= @salt_g
+      and @since_salt.all(mark => mark.cause != :hopper_empty),
     brine_will_last: brine_needed_ml <= @brine_ml
-      and brine_sprayed_ml == @marks.sum(mark => mark.salt_g.ceil_div(3)),
+      and @since_brine.all(mark => mark.brine_ml == mark.salt_g.ceil_div(3)),
   }
 }
 
@@ -251,6 +266,7 @@ fn Order.line(self) -> Text {
     :burst(meters) => "burst {meters}"
     :block(0) => "clear"
     :block(percent) => "block {percent}"
+    :refill(salt_g, brine_ml) => "refill {salt_g} {brine_ml}"
   }
 
   "{@caller.name} {@number} {action}"

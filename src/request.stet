@@ -1,6 +1,7 @@
 // Reads the one line of words that a datagram holds.
 import ./machine { Blockage, Speed }
 import ./route { Distance, Position, StretchNumber }
+import ./truck { Load }
 
 pub const max_datagram_size = 512
 
@@ -14,6 +15,7 @@ pub type Action =
   | stop
   | burst(Distance)
   | set_blockage(Blockage)
+  | refill(salt_g: Load, brine_ml: Load)
 
 // Each caller numbers its orders from 1, so that a repeated datagram can be recognized.
 pub data Order { caller: Caller, number: OrderNumber, action: Action }
@@ -22,12 +24,14 @@ pub type Request = order(Order) | status | stretches(from: StretchNumber) | gaps
 
 pub table Invalid | message: Str {
   request         | "expected status, stretches [FROM], gaps [METER], or CALLER NUMBER ACTION"
-  action          | "expected drive KMH METERS, stop, burst METERS, block PERCENT or clear"
+  action          | "expected drive KMH METERS, stop, burst METERS, block PERCENT, clear or refill SALT_G BRINE_ML"
   caller          | "CALLER has to be 1 to 64 bytes"
   order_number    | "NUMBER has to be 1 to 1000000000000"
   speed           | "KMH has to be 1 to 200"
   distance        | "METERS has to be 1 to 1000000"
   blockage        | "PERCENT has to be 0 to 100"
+  salt            | "SALT_G has to be 0 to 1000000000"
+  brine           | "BRINE_ML has to be 0 to 1000000000"
   stretch_number  | "FROM has to be 1 to 10000"
   position        | "METER has to be 0 to 1000000"
 }
@@ -60,6 +64,7 @@ fn parse_action(words: [Str]) -> Action fails Invalid {
     ["burst", meters] => :burst(parse_distance(meters))
     ["block", percent] => :set_blockage(parse_blockage(percent))
     ["clear"] => :set_blockage(0)
+    ["refill", salt, brine] => :refill(parse_load(salt, :salt), parse_load(brine, :brine))
     else => fail :action
   }
 }
@@ -74,6 +79,10 @@ fn parse_distance(word: Str) -> Distance fails Invalid {
 
 fn parse_blockage(word: Str) -> Blockage fails Invalid {
   Blockage.of(whole_number(word, :blockage)) else fail :blockage
+}
+
+fn parse_load(word: Str, otherwise: Invalid) -> Load fails Invalid {
+  Load.of(whole_number(word, otherwise)) else fail otherwise
 }
 
 fn parse_stretch_number(word: Str) -> StretchNumber fails Invalid {

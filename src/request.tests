@@ -15,6 +15,7 @@ expect action_of("drive 200 1000000") == :drive(200, 1_000_000)
 expect action_of("burst 50") == :burst(50)
 expect action_of("block 100") == :set_blockage(100)
 expect action_of("clear") == :set_blockage(0)
+expect action_of("refill 0 1000000000") == :refill(0, 1_000_000_000)
 
 test "a request that can't be read is told what's wrong" {
   expect parse("Status") fails :request
@@ -33,6 +34,13 @@ test "a number has to be whole and in range" {
   expect action_of("block 101") fails :blockage
   expect parse("stretches {bad}") fails :stretch_number
   expect parse("gaps 1000001") fails :position
+}
+
+test "a refill needs both of its amounts, in range" {
+  bad = each("-1", "1.5", "1000000001", "99999999999999999999")
+  expect action_of("refill {bad} 0") fails :salt
+  expect action_of("refill 0 {bad}") fails :brine
+  expect action_of("refill 5") fails :action
 }
 
 test "what isn't meant for this server is ignored" {

@@ -1,8 +1,7 @@
 // The state of the trip, as callers see it.
 import json { Json }
 import ./forecast { least_salt_cg, still_needed, supposed_kmh }
-import ./machine
-import ./truck { Truck }
+import ./truck { Truck, had_brine, had_salt }
 
 pub data Status is Json {
   route_m: Int,
@@ -43,13 +42,13 @@ pub fn Status.of(truck: Truck) -> Status {
   claim result.salt_needed_g == still_needed(truck, supposed_kmh(truck)).salt_g
   claim result.brine_needed_ml == still_needed(truck, supposed_kmh(truck)).brine_ml
 
-  // A load will last if there's enough for the road ahead, and there was for the road behind.
+  // A load will last if there's enough for the road ahead, and there has been since its refill.
   claim result.salt_will_last
     == (result.salt_left_g >= result.salt_needed_g
-      and every meter in truck.record.meters { meter.cause != :hopper_empty })
+      and had_salt(truck.record.meters[truck.salt_added_at..]))
   claim result.brine_will_last
     == (result.brine_left_ml >= result.brine_needed_ml
-      and every meter in truck.record.meters { 3 * meter.brine_ml >= meter.salt_g })
+      and had_brine(truck.record.meters[truck.brine_added_at..]))
 
   // Whatever the trial run makes of it, the load isn't said to last if the road asks for more.
   spec least_cg = least_salt_cg(truck.route.legs, truck.record.meters.size)
@@ -58,9 +57,6 @@ pub fn Status.of(truck: Truck) -> Status {
 
   needs = forecast.needs_to_finish(truck)
   tally = truck.record.tally
-  has_salt_run_short = truck.record.meters.any(meter => meter.cause == :hopper_empty)
-  has_brine_run_short =
-    truck.record.meters.any(meter => meter.brine_ml < machine.brine_for(meter.salt_g))
   Status {
     route_m: truck.route.length_m,
     driven_m: truck.record.driven_m(),
@@ -80,7 +76,7 @@ pub fn Status.of(truck: Truck) -> Status {
     brine_left_ml: truck.brine_left_ml,
     salt_needed_g: needs.salt_g,
     brine_needed_ml: needs.brine_ml,
-    salt_will_last: truck.salt_left_g >= needs.salt_g and not has_salt_run_short,
-    brine_will_last: truck.brine_left_ml >= needs.brine_ml and not has_brine_run_short,
+    salt_will_last: truck.salt_left_g >= needs.salt_g and not truck.has_salt_run_short,
+    brine_will_last: truck.brine_left_ml >= needs.brine_ml and not truck.has_brine_run_short,
   }
 }

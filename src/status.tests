@@ -23,3 +23,17 @@ test "salt that was too little for one stretch hasn't lasted, though it would do
   expect Status.of(truck)
     is Status { salt_left_g: 129, salt_needed_g: 10, salt_will_last: false, .. }
 }
+
+test "having run short is forgotten only for what a refill adds, and can happen again" {
+  var truck = Truck.new(Route.new([road(2)]), 139, 0)
+  truck.drive(9, 1)
+  truck.stop()
+  truck.refill(139, 1)
+  truck.drive(9, 1)
+  truck.stop()
+
+  (salt_g, brine_ml) = (each(0, 1), each(0, 1))
+  truck.refill(salt_g, brine_ml)
+  status = Status.of(truck)
+  expect (status.salt_will_last, status.brine_will_last) == (salt_g > 0, brine_ml > 0)
+}

@@ -5,8 +5,10 @@ import ./machine { Blockage, Dose, Feed, Rpm, Speed, is_too_fast_for_belt, max_f
 import ./record { Cause, Meter, Record }
 import ./route { Distance, Position, Route, Stretch, Width }
 
+const max_load = 1_000_000_000
+
 // The grams in a hopper, or the milliliters in a tank.
-pub type Load = Int where 0 <= it <= 1_000_000_000
+pub type Load = Int where 0 <= it <= max_load
 
 pub type Truck {
   pub readonly route: Route,
@@ -20,12 +22,22 @@ pub type Truck {
   pub readonly rpm: Rpm = 0,
   pub readonly blockage: Blockage = 0,
   pub readonly burst_end: Position = 0,  // the first meter after the latest burst
+
+  // Whether each has run short since some was last added, and the record's size when it was.
+  pub readonly has_salt_run_short: Bool = false,
+  pub readonly has_brine_run_short: Bool = false,
+  pub readonly salt_added_at: ProofOnly<Size> = proof_only(0),
+  pub readonly brine_added_at: ProofOnly<Size> = proof_only(0),
 }
   claim @record.meters.size <= @route.length_m
 
   // The salt on the road plus the salt in the hopper is the salt that was loaded.
   claim @record.meters.sum(meter => meter.salt_g) + @salt_left_g == @salt_loaded_g
   claim @record.meters.sum(meter => meter.brine_ml) + @brine_left_ml == @brine_loaded_ml
+
+  claim @salt_added_at <= @record.meters.size and @brine_added_at <= @record.meters.size
+  claim @has_salt_run_short == not had_salt(@record.meters[@salt_added_at..])
+  claim @has_brine_run_short == not had_brine(@record.meters[@brine_added_at..])
 
   claim every at, meter in @record.meters {
     every leg in @route.legs {
@@ -47,9 +59,18 @@ pub spec fn is_fairly_judged(meter: Meter, stretch: Stretch) -> Bool {
     and (meter.verdict() is :skipped) == (meter.salt_g == 0)
 }
 
+pub spec fn had_salt(meters: [Meter]) -> Bool {
+  every meter in meters { meter.cause != :hopper_empty }
+}
+
+pub spec fn had_brine(meters: [Meter]) -> Bool {
+  every meter in meters { 3 * meter.brine_ml >= meter.salt_g }
+}
+
 pub fn Truck.new(take route: Route, salt_g: Load, brine_ml: Load) -> Truck {
   claim result.route == route and result.record.meters.is_empty()
   claim result.salt_loaded_g == salt_g and result.brine_loaded_ml == brine_ml
+  claim result.salt_added_at == 0 and result.brine_added_at == 0
 
   // It starts at rest, with a clear chute and no burst.
   claim result is Truck { kmh: none, feed: 0, rpm: 0, blockage: 0, burst_end: 0, .. }
@@ -70,21 +91,23 @@ pub fn Truck.left_m(self) -> Int {
   @route.length_m - @record.driven_m()
 }
 
-pub data PastEnd {}
+// Why the truck can't do as it's told.
+pub type Refusal = past_end | moving | too_much
 
-pub fn Truck.drive(edit self, kmh: Speed, distance_m: Distance) fails PastEnd {
+pub fn Truck.drive(edit self, kmh: Speed, distance_m: Distance) fails Refusal {
   claim fails == (distance_m > (old self).left_m())
   claim if fails { identical(self, old self) }
   claim if succeeds { has_driven(old self, self, kmh, distance_m) }
   claim is_forecast_kept(old self, self, kmh)
 
-  if distance_m > @left_m() { fail PastEnd {} }
+  if distance_m > @left_m() { fail :past_end }
   for _ in 0..distance_m { @drive_meter(kmh) }
 }
 
 // Each meter is recorded once, at the speed that was given. The blockage and the burst stand.
 pub spec fn has_driven(earlier: Truck, later: Truck, kmh: Speed, distance_m: Int) -> Bool {
   is_same_trip(earlier, later)
+    and is_same_load(earlier, later)
     and later.kmh == kmh
     and later.blockage == earlier.blockage
     and later.burst_end == earlier.burst_end
@@ -92,12 +115,16 @@ pub spec fn has_driven(earlier: Truck, later: Truck, kmh: Speed, distance_m: Int
     and every meter in later.record.meters[earlier.record.meters.size..] { meter.kmh == kmh }
 }
 
-// Whether `later` has the same route and load, and all that `earlier` had recorded.
+// Whether `later` has the same route, and all that `earlier` had recorded.
 pub spec fn is_same_trip(earlier: Truck, later: Truck) -> Bool {
-  later.route == earlier.route
-    and later.salt_loaded_g == earlier.salt_loaded_g
+  later.route == earlier.route and later.record.meters.starts_with(earlier.record.meters)
+}
+
+spec fn is_same_load(earlier: Truck, later: Truck) -> Bool {
+  later.salt_loaded_g == earlier.salt_loaded_g
     and later.brine_loaded_ml == earlier.brine_loaded_ml
-    and later.record.meters.starts_with(earlier.record.meters)
+    and later.salt_added_at == earlier.salt_added_at
+    and later.brine_added_at == earlier.brine_added_at
 }
 
 fn Truck.drive_meter(edit self, kmh: Speed) {
@@ -123,6 +150,8 @@ fn Truck.drive_meter(edit self, kmh: Speed) {
   @record.add(meter)
   @salt_left_g -= meter.salt_g
   @brine_left_ml -= meter.brine_ml
+  if meter.cause == :hopper_empty { @has_salt_run_short = true }
+  if meter.brine_ml < machine.brine_for(meter.salt_g) { @has_brine_run_short = true }
   @kmh = kmh
   @feed = feed
   @rpm = throw.rpm
@@ -208,3 +237,54 @@ pub spec fn has_begun_burst(earlier: Truck, later: Truck, distance_m: Int) -> Bo
 }
 
 pub fn Truck.burst_left_m(self) -> Int { max(@burst_end - @record.driven_m(), 0) }
+
+pub fn Truck.refill(edit self, salt_g: Load, brine_ml: Load) fails Refusal {
+  claim succeeds == can_refill(old self, salt_g, brine_ml)
+  claim if fails { identical(self, old self) }
+  claim if succeeds { has_refilled(old self, self, salt_g, brine_ml) }
+
+  if @kmh is not none { fail :moving }
+  if max(@salt_loaded_g + salt_g, @brine_loaded_ml + brine_ml) > max_load { fail :too_much }
+
+  if salt_g > 0 {
+    @salt_loaded_g += salt_g
+    @salt_left_g += salt_g
+    @has_salt_run_short = false
+    @salt_added_at = proof_only(@record.meters.size)
+  }
+
+  if brine_ml > 0 {
+    @brine_loaded_ml += brine_ml
+    @brine_left_ml += brine_ml
+    @has_brine_run_short = false
+    @brine_added_at = proof_only(@record.meters.size)
+  }
+}
+
+pub spec fn can_refill(truck: Truck, salt_g: Int, brine_ml: Int) -> Bool {
+  truck.kmh is none
+    and truck.salt_loaded_g + salt_g <= 1_000_000_000
+    and truck.brine_loaded_ml + brine_ml <= 1_000_000_000
+}
+
+// Each amount is added to what's left and to what's been loaded, and nothing but the load changes.
+pub spec fn has_refilled(earlier: Truck, later: Truck, salt_g: Int, brine_ml: Int) -> Bool {
+  now = earlier.record.meters.size
+  later.salt_loaded_g == earlier.salt_loaded_g + salt_g
+    and later.salt_left_g == earlier.salt_left_g + salt_g
+    and later.salt_added_at == (if salt_g > 0 { now } else { earlier.salt_added_at })
+    and later.brine_loaded_ml == earlier.brine_loaded_ml + brine_ml
+    and later.brine_left_ml == earlier.brine_left_ml + brine_ml
+    and later.brine_added_at == (if brine_ml > 0 { now } else { earlier.brine_added_at })
+    and identical(later, Truck {
+      ..earlier,
+      salt_loaded_g: later.salt_loaded_g,
+      salt_left_g: later.salt_left_g,
+      salt_added_at: later.salt_added_at,
+      has_salt_run_short: earlier.has_salt_run_short and salt_g == 0,
+      brine_loaded_ml: later.brine_loaded_ml,
+      brine_left_ml: later.brine_left_ml,
+      brine_added_at: later.brine_added_at,
+      has_brine_run_short: earlier.has_brine_run_short and brine_ml == 0,
+    })
+}

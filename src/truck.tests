@@ -78,9 +78,9 @@ test "after a stop, the belt starts from rest" {
 
 test "the truck can't drive past the end of its route" {
   var truck = truck_on([road(10)])
-  expect truck.drive(36, 11) fails PastEnd {}
+  expect truck.drive(36, 11) fails :past_end
   truck.drive(36, 10)
-  expect truck.drive(36, 1) fails PastEnd {}
+  expect truck.drive(36, 1) fails :past_end
   expect truck.record.driven_m() == 10
 }
 
@@ -157,4 +157,17 @@ test "brine goes out with the salt, and when it's gone the salt is spread dry" {
   expect truck.record.meters.map(meter => Int(meter.brine_ml)) == [0, 47, 47, 6, 0]
   expect truck.brine_left_ml == 0
   expect truck.causes(from: 1) == [none]
+}
+
+test "a refill needs a standing truck, and room in both totals" {
+  var truck = truck_on([road(5)], salt_g: 1_000, brine_ml: 500)
+  truck.drive(9, 5)
+  expect truck.refill(each(0, max_load), 0) fails :moving
+
+  truck.stop()
+  expect truck.refill(max_load - 999, 1) fails :too_much
+  expect truck.refill(1, max_load - 499) fails :too_much
+  truck.refill(max_load - 1_000, max_load - 500)
+  expect (truck.salt_loaded_g, truck.salt_left_g) == (max_load, max_load - 700)
+  expect (truck.brine_loaded_ml, truck.brine_left_ml) == (max_load, max_load - 235)
 }

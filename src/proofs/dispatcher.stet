@@ -29,8 +29,8 @@ pub fn is_done_once(
 }
 
 // Told that the salt will last, a truck that goes on at that speed with no new burst finds its
-// hopper empty on no meter of its trip, behind it or ahead, however it's stopped or blocked. Told
-// that the brine will, it wets all the salt of its trip.
+// hopper empty on no meter from its last refill of salt on, however it's stopped, blocked or
+// refilled. Told that the brine will, it wets all the salt from its last refill of brine on.
 pub fn does_load_last(take dispatcher: Dispatcher, datagrams: [List<u8>]) -> ProofOnly<Bool> {
   claim result
 
@@ -56,8 +56,8 @@ pub fn does_load_last(take dispatcher: Dispatcher, datagrams: [List<u8>]) -> Pro
 
   spec driven = server.truck.record.meters
   proof_only(
-    (not told.salt_will_last or every meter in driven { meter.cause != :hopper_empty })
-      and (not told.brine_will_last or every meter in driven { 3 * meter.brine_ml >= meter.salt_g })
+    (not told.salt_will_last or truck.had_salt(driven[start.salt_added_at..]))
+      and (not told.brine_will_last or truck.had_brine(driven[start.brine_added_at..]))
   )
 }
 
@@ -68,6 +68,6 @@ fn is_unforeseen(datagram: [u8], kmh: Speed) -> Bool {
   match order.action {
     :drive(ordered_kmh, _) => ordered_kmh != kmh
     :burst(_) => true
-    :stop | :set_blockage(_) => false
+    :stop | :set_blockage(_) | :refill(_, _) => false
   }
 }
