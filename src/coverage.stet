@@ -1,7 +1,7 @@
 // Reports on where the road was treated, a page at a time so that a reply fits in a datagram.
 import json { Json }
 import ./machine { is_too_fast_for_belt }
-import ./record { Cause, Meter, Tally, Verdict }
+import ./record { Cause, Meter, Tally, Verdict, salt_spread_g }
 import ./route { Leg, Position, StretchNumber }
 import ./truck { Truck }
 
@@ -60,7 +60,7 @@ spec fn is_true_report(report: StretchReport, truck: Truck) -> Bool {
     and report.treated_m == driven.count(meter => meter.verdict() is :treated)
     and report.undertreated_m == driven.count(meter => meter.verdict() is :undertreated)
     and report.skipped_m == driven.count(meter => meter.verdict() is :skipped)
-    and report.salt_g == driven.sum(meter => meter.salt_g)
+    and report.salt_g == salt_spread_g(truck.record.log, leg.start, leg.end)
     and report.max_kmh == machine.max_kmh(leg.stretch)
     and is_true_state(report.state, truck, leg)
 }
@@ -96,7 +96,8 @@ fn report_on(truck: Truck, number: StretchNumber) -> StretchReport {
 
   leg = truck.route.legs[number - 1]
   driven_m = truck.record.driven_m()
-  meters = truck.record.meters[min(leg.start, driven_m)..min(leg.end, driven_m)]
+  (start, end) = (min(leg.start, driven_m), min(leg.end, driven_m))
+  meters = truck.record.meters[start..end]
   tally = Tally.of(meters)
   StretchReport {
     number,
@@ -107,7 +108,7 @@ fn report_on(truck: Truck, number: StretchNumber) -> StretchReport {
     treated_m: tally.treated_m,
     undertreated_m: tally.undertreated_m,
     skipped_m: tally.skipped_m,
-    salt_g: tally.salt_g,
+    salt_g: truck.record.salt_between_g(start, end),
     max_kmh: machine.max_kmh(leg.stretch),
   }
 }

@@ -95,7 +95,7 @@ spec fn has_brine_lasted(earlier: Truck, later: Truck, kmh: Speed) -> Bool {
 }
 
 spec fn driven_between(earlier: Truck, later: Truck) -> [Meter] {
-  later.record.meters[min(earlier.record.meters.size, later.record.meters.size)..]
+  later.record.log[min(earlier.record.log.size, later.record.log.size)..]
 }
 
 // The least salt that could treat these legs from a meter on, in hundredths of a gram.

@@ -37,10 +37,10 @@ test "the forecast is exactly what a truck at a steady, safe speed goes on to us
   if burst_m is some(distance_m) { truck.burst(distance_m) }
 
   needs = needs_to_finish(truck)
-  before = copy truck.record.tally
+  before = copy truck.record
   truck.drive(kmh, truck.left_m())
-  expect truck.record.tally.salt_g - before.salt_g == needs.salt_g
-  expect truck.record.tally.brine_ml - before.brine_ml == needs.brine_ml
+  expect truck.record.salt_g - before.salt_g == needs.salt_g
+  expect truck.record.brine_ml - before.brine_ml == needs.brine_ml
 }
 
 type Percent = Int where 0 <= it <= 100
@@ -56,8 +56,8 @@ test "a load with nothing to spare lasts at any speed, through stops and blockag
   route = Route.new([road(60)] + lanes.map(lane => lane.stretch()) + [road(5, 1_300, 40)])
   ample = set_off(Truck.new(route, 1_000_000_000, 1_000_000_000), start_kmh, kmh, burst_m)
   needs = needs_to_finish(ample)
-  salt_g = ample.record.tally.salt_g + needs.salt_g
-  brine_ml = ample.record.tally.brine_ml + needs.brine_ml
+  salt_g = ample.record.salt_g + needs.salt_g
+  brine_ml = ample.record.brine_ml + needs.brine_ml
 
   var truck = set_off(Truck.new(route, salt_g, brine_ml), start_kmh, kmh, burst_m)
   expect (truck.salt_left_g, truck.brine_left_ml) == (needs.salt_g, needs.brine_ml)

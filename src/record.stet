@@ -1,38 +1,55 @@
-// What happened to each meter that has been driven.
+// What each pass did to each meter, and what that comes to.
 import json { Json }
 import ./machine { Dose, Speed, max_dose }
 import ./route { Position, Width, max_route_m }
 
+pub const max_passes = 10
+const max_log_size = max_passes * max_route_m
+
+pub type Pass = Int where 1 <= it <= max_passes
+
 pub type Verdict = treated | undertreated | skipped
 pub Verdict is Json
+
+// A higher rank is a better verdict.
+table rank(verdict: Verdict) -> Int {
+  :treated      => 2
+  :undertreated => 1
+  :skipped      => 0
+}
 
 // Why a meter wasn't treated.
 pub type Cause = hopper_empty | blocked | too_fast_for_belt | belt_lagging | too_fast_for_spinner
 pub Cause is Json
 
-// `cause` is none if the meter was treated.
-pub data Meter { kmh: Speed, salt_g: Dose, brine_ml: Dose, width_cm: Width, cause: Cause? }
+// What one pass did to the meter that begins at `at`. `cause` is none if it treated it.
+pub data Meter {
+  pass: Pass,
+  at: Position,
+  kmh: Speed,
+  salt_g: Dose,
+  brine_ml: Dose,
+  width_cm: Width,
+  cause: Cause?,
+}
 
 pub fn Meter.verdict(self) -> Verdict {
   if @cause is none { :treated } else if @salt_g > 0 { :undertreated } else { :skipped }
 }
 
-// The totals for some meters.
-pub data Tally {
-  treated_m: Size = 0,
-  undertreated_m: Size = 0,
-  skipped_m: Size = 0,
-  salt_g: Size = 0,
-  brine_ml: Size = 0,
+// Whether this was recorded before a pass came to a meter.
+pub spec fn Meter.is_before(self, pass: Int, at: Int) -> Bool {
+  @pass < pass or (@pass == pass and @at < at)
 }
+
+// How many meters have each verdict.
+pub data Tally { treated_m: Size = 0, undertreated_m: Size = 0, skipped_m: Size = 0 }
 
 pub spec fn is_tally_of(tally: Tally, meters: [Meter]) -> Bool {
   tally.treated_m == meters.count(meter => meter.verdict() is :treated)
     and tally.undertreated_m == meters.count(meter => meter.verdict() is :undertreated)
     and tally.skipped_m == meters.count(meter => meter.verdict() is :skipped)
     and tally.treated_m + tally.undertreated_m + tally.skipped_m == meters.size
-    and tally.salt_g == meters.sum(meter => meter.salt_g)
-    and tally.brine_ml == meters.sum(meter => meter.brine_ml)
 }
 
 pub fn Tally.of(meters: [Meter]) -> Tally {
@@ -40,42 +57,100 @@ pub fn Tally.of(meters: [Meter]) -> Tally {
   claim is_tally_of(result, meters)
 
   var tally = Tally {}
-  for meter in meters { tally.add(meter) }
+  for meter in meters { tally.add(meter.verdict(), 1) }
 
   tally
 }
 
-fn Tally.add(edit self, meter: Meter) {
-  proved require @treated_m + @undertreated_m + @skipped_m < max_route_m
-  proved require @salt_g <= max_dose * max_route_m and @brine_ml <= max_dose * max_route_m
-
-  match meter.verdict() {
-    :treated => @treated_m += 1
-    :undertreated => @undertreated_m += 1
-    :skipped => @skipped_m += 1
+fn Tally.add(edit self, verdict: Verdict, meters: Int) {
+  match verdict {
+    :treated => @treated_m += meters
+    :undertreated => @undertreated_m += meters
+    :skipped => @skipped_m += meters
   }
-
-  @salt_g += meter.salt_g
-  @brine_ml += meter.brine_ml
 }
 
-// A meter's number is its index, so none can be left out or recorded twice.
-pub type Record { pub readonly meters: List<Meter> = [], pub readonly tally: Tally = Tally {} }
-  claim @meters.size <= max_route_m
+// The log has all that was recorded, oldest first, and the other fields follow from it.
+pub type Record {
+  pub readonly log: List<Meter> = [],
+  pub readonly meters: List<Meter> = [],  // each meter's best pass, for all the road reached
+  pub readonly tally: Tally = Tally {},
+  pub readonly salt_g: Size = 0,
+  pub readonly brine_ml: Size = 0,
+  salt_by_meter_g: List<Size> = [],
+}
+  claim @log.size <= max_log_size and @meters.size <= max_route_m
+
+  // A pass records a meter at most once, and nothing is recorded of it once it's been treated.
+  claim every j, later in @log {
+    every earlier in @log[..j] {
+      earlier.is_before(later.pass, later.at)
+        and not (earlier.at == later.at and earlier.verdict() is :treated)
+    }
+  }
+
+  claim every at, best in @meters { best.at == at and @log.has(best) }
+  claim every meter in @log {
+    meter.at < @meters.size and is_no_better(meter, @meters[meter.at])
+  }
   claim is_tally_of(@tally, @meters)
 
+  claim @salt_g == @log.sum(meter => meter.salt_g)
+  claim @brine_ml == @log.sum(meter => meter.brine_ml)
+  claim @salt_by_meter_g.size == @meters.size
+  claim every at, salt_g in @salt_by_meter_g { salt_g == salt_spread_g(@log, at, at + 1) }
+
+// Treated beats undertreated, which beats skipped. Between equals, the later pass stands.
+spec fn is_no_better(meter: Meter, best: Meter) -> Bool {
+  if meter.verdict() == best.verdict() { return meter.pass <= best.pass }
+  best.verdict() is :treated or meter.verdict() is :skipped
+}
+
+// The salt that all passes have put on the meters from `from` up to, but not including, `to`.
+pub spec fn salt_spread_g(log: [Meter], from: Int, to: Int) -> Int {
+  log.sum(meter => if from <= meter.at < to { meter.salt_g } else { 0 })
+}
+
 pub fn Record.new() -> Record {
-  claim result.meters.is_empty()
+  claim result.log.is_empty() and result.meters.is_empty()
 
   Record {}
 }
 
 pub fn Record.driven_m(self) -> Position { @meters.size }
 
-pub fn Record.add(edit self, meter: Meter) {
-  require @meters.size < max_route_m
-  claim @meters == old @meters + [meter]
+pub fn Record.is_treated(self, at: Position) -> Bool {
+  at < @meters.size and @meters[at].verdict() is :treated
+}
 
-  @meters.push(meter)
-  @tally.add(meter)
+pub fn Record.salt_between_g(self, from: Position, to: Position) -> Int {
+  require from <= to <= @meters.size
+  claim result == salt_spread_g(@log, from, to)
+
+  @salt_by_meter_g[from..to].sum(salt_g => Int(salt_g))
+}
+
+pub fn Record.add(edit self, meter: Meter) {
+  require @log.size < max_log_size and meter.at < max_route_m
+  require meter.at <= @meters.size and not @is_treated(meter.at)
+  proved require every earlier in @log { earlier.is_before(meter.pass, meter.at) }
+  claim @log == old @log + [meter]
+
+  @log.push(meter)
+  @salt_g += meter.salt_g
+  @brine_ml += meter.brine_ml
+  if meter.at == @meters.size {
+    @meters.push(meter)
+    @salt_by_meter_g.push(meter.salt_g)
+    @tally.add(meter.verdict(), 1)
+    return
+  }
+
+  @salt_by_meter_g[meter.at] += meter.salt_g
+  standing = @meters[meter.at].verdict()
+  if rank(meter.verdict()) >= rank(standing) {
+    @meters[meter.at] = meter
+    @tally.add(standing, -1)
+    @tally.add(meter.verdict(), 1)
+  }
 }

@@ -45,10 +45,10 @@ pub fn Status.of(truck: Truck) -> Status {
   // A load will last if there's enough for the road ahead, and there has been since its refill.
   claim result.salt_will_last
     == (result.salt_left_g >= result.salt_needed_g
-      and had_salt(truck.record.meters[truck.salt_added_at..]))
+      and had_salt(truck.record.log[truck.salt_added_at..]))
   claim result.brine_will_last
     == (result.brine_left_ml >= result.brine_needed_ml
-      and had_brine(truck.record.meters[truck.brine_added_at..]))
+      and had_brine(truck.record.log[truck.brine_added_at..]))
 
   // Whatever the trial run makes of it, the load isn't said to last if the road asks for more.
   spec least_cg = least_salt_cg(truck.route.legs, truck.record.meters.size)
@@ -69,10 +69,10 @@ pub fn Status.of(truck: Truck) -> Status {
     blocked_percent: truck.blockage,
     burst_left_m: truck.burst_left_m(),
     salt_loaded_g: truck.salt_loaded_g,
-    salt_spread_g: tally.salt_g,
+    salt_spread_g: truck.record.salt_g,
     salt_left_g: truck.salt_left_g,
     brine_loaded_ml: truck.brine_loaded_ml,
-    brine_sprayed_ml: tally.brine_ml,
+    brine_sprayed_ml: truck.record.brine_ml,
     brine_left_ml: truck.brine_left_ml,
     salt_needed_g: needs.salt_g,
     brine_needed_ml: needs.brine_ml,

@@ -23,25 +23,26 @@ pub type Truck {
   pub readonly blockage: Blockage = 0,
   pub readonly burst_end: Position = 0,  // the first meter after the latest burst
 
-  // Whether each has run short since some was last added, and the record's size when it was.
+  // Whether each has run short since some was last added, and the log's size when it was.
   pub readonly has_salt_run_short: Bool = false,
   pub readonly has_brine_run_short: Bool = false,
   pub readonly salt_added_at: ProofOnly<Size> = proof_only(0),
   pub readonly brine_added_at: ProofOnly<Size> = proof_only(0),
 }
   claim @record.meters.size <= @route.length_m
+  claim every meter in @record.log { meter.pass == 1 }
 
   // The salt on the road plus the salt in the hopper is the salt that was loaded.
-  claim @record.meters.sum(meter => meter.salt_g) + @salt_left_g == @salt_loaded_g
-  claim @record.meters.sum(meter => meter.brine_ml) + @brine_left_ml == @brine_loaded_ml
+  claim @record.log.sum(meter => meter.salt_g) + @salt_left_g == @salt_loaded_g
+  claim @record.log.sum(meter => meter.brine_ml) + @brine_left_ml == @brine_loaded_ml
 
-  claim @salt_added_at <= @record.meters.size and @brine_added_at <= @record.meters.size
-  claim @has_salt_run_short == not had_salt(@record.meters[@salt_added_at..])
-  claim @has_brine_run_short == not had_brine(@record.meters[@brine_added_at..])
+  claim @salt_added_at <= @record.log.size and @brine_added_at <= @record.log.size
+  claim @has_salt_run_short == not had_salt(@record.log[@salt_added_at..])
+  claim @has_brine_run_short == not had_brine(@record.log[@brine_added_at..])
 
-  claim every at, meter in @record.meters {
+  claim every meter in @record.log {
     every leg in @route.legs {
-      if leg.start <= at < leg.end { is_fairly_judged(meter, leg.stretch) }
+      if leg.start <= meter.at < leg.end { is_fairly_judged(meter, leg.stretch) }
     }
   }
 
@@ -68,7 +69,7 @@ pub spec fn had_brine(meters: [Meter]) -> Bool {
 }
 
 pub fn Truck.new(take route: Route, salt_g: Load, brine_ml: Load) -> Truck {
-  claim result.route == route and result.record.meters.is_empty()
+  claim result.route == route and result.record.log.is_empty()
   claim result.salt_loaded_g == salt_g and result.brine_loaded_ml == brine_ml
   claim result.salt_added_at == 0 and result.brine_added_at == 0
 
@@ -117,7 +118,7 @@ pub spec fn has_driven(earlier: Truck, later: Truck, kmh: Speed, distance_m: Int
 
 // Whether `later` has the same route, and all that `earlier` had recorded.
 pub spec fn is_same_trip(earlier: Truck, later: Truck) -> Bool {
-  later.route == earlier.route and later.record.meters.starts_with(earlier.record.meters)
+  later.route == earlier.route and later.record.log.starts_with(earlier.record.log)
 }
 
 spec fn is_same_load(earlier: Truck, later: Truck) -> Bool {
@@ -196,7 +197,7 @@ fn Truck.spread(self, stretch: Stretch, kmh: Speed, feed: Feed, width_cm: Width)
   }
 
   brine_ml: Dose = min(machine.brine_for(salt_g), @brine_left_ml)
-  Meter { kmh, salt_g, brine_ml, width_cm, cause }
+  Meter { pass: 1, at: @record.driven_m(), kmh, salt_g, brine_ml, width_cm, cause }
 }
 
 // The hopper's gate shuts as the truck halts, so no salt is spilled. The belt has to start again
@@ -250,14 +251,14 @@ pub fn Truck.refill(edit self, salt_g: Load, brine_ml: Load) fails Refusal {
     @salt_loaded_g += salt_g
     @salt_left_g += salt_g
     @has_salt_run_short = false
-    @salt_added_at = proof_only(@record.meters.size)
+    @salt_added_at = proof_only(@record.log.size)
   }
 
   if brine_ml > 0 {
     @brine_loaded_ml += brine_ml
     @brine_left_ml += brine_ml
     @has_brine_run_short = false
-    @brine_added_at = proof_only(@record.meters.size)
+    @brine_added_at = proof_only(@record.log.size)
   }
 }
 
@@ -269,7 +270,7 @@ pub spec fn can_refill(truck: Truck, salt_g: Int, brine_ml: Int) -> Bool {
 
 // Each amount is added to what's left and to what's been loaded, and nothing but the load changes.
 pub spec fn has_refilled(earlier: Truck, later: Truck, salt_g: Int, brine_ml: Int) -> Bool {
-  now = earlier.record.meters.size
+  now = earlier.record.log.size
   later.salt_loaded_g == earlier.salt_loaded_g + salt_g
     and later.salt_left_g == earlier.salt_left_g + salt_g
     and later.salt_added_at == (if salt_g > 0 { now } else { earlier.salt_added_at })

@@ -21,8 +21,8 @@ test "the first meters are undertreated while the belt gets going" {
   truck.drive(36, 100)
   expect truck.doses()[..3] == [10, 20, 30]
   expect truck.causes() == [:belt_lagging, none]
-  expect truck.record.tally == Tally { treated_m: 87, undertreated_m: 13, salt_g: 13_090 }
-  expect truck.salt_left_g == 986_910
+  expect truck.record.tally == Tally { treated_m: 87, undertreated_m: 13 }
+  expect (truck.record.salt_g, truck.record.brine_ml, truck.salt_left_g) == (13_090, 0, 986_910)
 }
 
 test "the belt follows a gentle change of speed, and lags behind a sharp one" {
@@ -65,7 +65,8 @@ test "the hopper gives its last gram, and the rest is skipped" {
   truck.drive(9, 5)
   expect truck.doses() == [140, 140, 1, 0, 0]
   expect truck.causes() == [none, :hopper_empty]
-  expect truck.record.tally == Tally { treated_m: 2, undertreated_m: 1, skipped_m: 2, salt_g: 281 }
+  expect truck.record.tally == Tally { treated_m: 2, undertreated_m: 1, skipped_m: 2 }
+  expect (truck.record.salt_g, truck.record.brine_ml) == (281, 0)
 }
 
 test "after a stop, the belt starts from rest" {

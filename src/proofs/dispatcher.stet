@@ -54,7 +54,7 @@ pub fn does_load_last(take dispatcher: Dispatcher, datagrams: [List<u8>]) -> Pro
     _ = server.answer(datagram)
   }
 
-  spec driven = server.truck.record.meters
+  spec driven = server.truck.record.log
   proof_only(
     (not told.salt_will_last or truck.had_salt(driven[start.salt_added_at..]))
       and (not told.brine_will_last or truck.had_brine(driven[start.brine_added_at..]))
