@@ -32,20 +32,24 @@ A request is one line in one datagram, and its reply is one line of JSON. An ord
 | `burst METERS` | Doubles the salt for the next meters |
 | `block PERCENT`, `clear` | Blocks that much of the chute, or clears it |
 | `refill SALT_G BRINE_ML` | Adds to the load of a truck that's standing. A trip can load up to 1,000,000,000 of each in all |
+| `back METER` | Halts the truck, ends any burst, and begins the next pass at the start of a meter that's behind it. A trip has up to 10 passes |
 
-An order's reply has the `type` `done`, with a `status`, or `refused`, with the caller's `next_number` and a `reason`: `out_of_order`, `number_reused`, `too_many_callers`, `past_end` for a drive, or `moving` or `too_much` for a refill. A line that can't be read gets `invalid`, with a `message`.
+An order's reply has the `type` `done`, with a `status`, or `refused`, with the caller's `next_number` and a `reason`: `out_of_order`, `number_reused`, `too_many_callers`, `past_end` for a drive, `moving` or `too_much` for a refill, or `not_behind` or `too_many_passes` for going back. A line that can't be read gets `invalid`, with a `message`.
 
 | Query | What it returns |
 |-|-|
-| `status` | The meters driven, treated, undertreated and skipped; the machine's settings; the salt and the brine that were loaded, have been used, are left and are still needed; and `salt_will_last` and `brine_will_last` |
+| `status` | The truck's `pass` and `position_m`; the meters driven, treated, undertreated and skipped; the machine's settings; the salt and the brine that were loaded, have been used, are left and are still needed; and `salt_will_last` and `brine_will_last` |
 | `stretches [FROM]` | Each stretch's totals, from that number on, and its `state`: `ahead`, `underway`, `treated`, `undertreated` or `skipped`. Its `max_kmh` is the highest speed at which the belt's limit gives its weight and the spinner its width, or 0 if there's none |
 | `gaps [METER]` | Each run of meters that wasn't treated, from `from_m` up to but not including `to_m`, with its `verdict` and its `cause`: `hopper_empty`, `blocked`, `too_fast_for_belt`, `belt_lagging` or `too_fast_for_spinner` |
+
+Coverage is for all the road that's been reached, wherever the truck is now. Each meter counts once, with its best verdict of any pass, and the cause from the latest pass with that verdict. Totals of salt and brine count every pass.
 
 A page has up to 20 stretches or gaps. If there are more, ask again from its `next`.
 
 ## The machine
 
 - A meter is **treated** if it got the full weight across the full width, **skipped** if it got no salt, and otherwise **undertreated**.
+- On a later pass, the belt and the spinner run as on the first, but the gate is shut over a meter that's already treated: nothing is used or recorded there, even in a burst. Any other meter is judged by that pass alone.
 - The belt carries up to 4,000 g/s, and takes 4 s to get there from rest or back. So a sharp rise in speed undertreats some meters, and sharp braking wastes salt. The controller speeds the belt up ahead of a heavier stretch.
 - The spinner throws up to 14 m, less 4 cm for each km/h.
 - Each 3 g of salt is wetted with 1 ml of brine, rounded up on each meter.

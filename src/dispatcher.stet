@@ -9,8 +9,8 @@ import ./machine { Speed }
 import ./request { Action, Caller, Order, OrderNumber }
 import ./status { Status }
 import ./truck {
-  Refusal, Truck, can_refill, has_begun_burst, has_driven, has_refilled, has_set_blockage,
-  has_stopped, is_same_trip,
+  Refusal, Truck, can_go_back, can_refill, has_begun_burst, has_driven, has_gone_back, has_refilled,
+  has_set_blockage, has_stopped, is_same_trip,
 }
 
 // A caller is never forgotten, since a late copy of its first order would then be carried out
@@ -27,12 +27,22 @@ pub type Reply =
 
 pub Reply is Json { tag = :member("type") }
 
-pub type Reason = out_of_order | number_reused | too_many_callers | past_end | moving | too_much
+pub type Reason =
+  | out_of_order
+  | number_reused
+  | too_many_callers
+  | past_end
+  | moving
+  | too_much
+  | not_behind
+  | too_many_passes
 
 table reason_for(refusal: Refusal) -> Reason {
-  :past_end => :past_end
-  :moving   => :moving
-  :too_much => :too_much
+  :past_end        => :past_end
+  :moving          => :moving
+  :too_much        => :too_much
+  :not_behind      => :not_behind
+  :too_many_passes => :too_many_passes
 }
 
 pub data Done { caller: Text, number: Int, status: Status }
@@ -155,6 +165,7 @@ spec fn is_possible(action: Action, truck: Truck) -> Bool {
   match action {
     :drive(_, distance_m) => distance_m <= truck.left_m()
     :refill(salt_g, brine_ml) => can_refill(truck, salt_g, brine_ml)
+    :back(meter) => can_go_back(truck, meter)
     :stop | :burst(_) | :set_blockage(_) => true
   }
 }
@@ -169,6 +180,7 @@ spec fn is_carried_out(action: Action, earlier: Truck, later: Truck) -> Bool {
     :burst(distance_m) => has_begun_burst(earlier, later, distance_m)
     :set_blockage(blockage) => has_set_blockage(earlier, later, blockage)
     :refill(salt_g, brine_ml) => has_refilled(earlier, later, salt_g, brine_ml)
+    :back(meter) => has_gone_back(earlier, later, meter)
   }
 }
 
@@ -184,6 +196,7 @@ fn carry_out(edit truck: Truck, action: Action) fails Refusal {
     :burst(distance_m) => truck.burst(distance_m)
     :set_blockage(blockage) => truck.set_blockage(blockage)
     :refill(salt_g, brine_ml) => truck.refill(salt_g, brine_ml)
+    :back(meter) => truck.go_back(meter)
   }
 }
 

@@ -5,9 +5,8 @@ part proofs/forecast
 
 import ./control
 import ./machine { Feed, Speed }
-import ./record { Meter }
 import ./route { Leg, Position, Route }
-import ./truck { Truck }
+import ./truck { Truck, had_brine, had_salt, logged_between }
 
 // A truck that's standing is expected to go on at this speed.
 const usual_kmh: Speed = 40
@@ -19,20 +18,19 @@ pub data Needs { salt_g: Int, brine_ml: Int }
 // Supposes that the truck keeps its speed, with a clear chute and no new burst. A meter where the
 // belt would fall short counts for all that it needs, so driving too fast can't flatter the load.
 pub fn needs_to_finish(truck: Truck) -> Needs {
-  claim 100 * result.salt_g >= least_salt_cg(truck.route.legs, truck.record.meters.size)
+  claim 100 * result.salt_g >= least_salt_cg(truck.route.legs, truck.position)
   claim result.salt_g == still_needed(truck, supposed_kmh(truck)).salt_g
   claim result.brine_ml == still_needed(truck, supposed_kmh(truck)).brine_ml
 
   kmh = supposed_kmh(truck)
-  driven_m = truck.record.driven_m()
   var feed: Feed = truck.feed, salt_g = 0, brine_ml = 0
   for index, leg in truck.route.legs {
     // The salt counted so far would cover the legs before this one.
-    invariant 100 * salt_g >= least_salt_cg(truck.route.legs[..index], driven_m)
+    invariant 100 * salt_g >= least_salt_cg(truck.route.legs[..index], truck.position)
     invariant is_partway(truck, kmh, first_meter_left(truck, index), feed, salt_g, brine_ml)
 
     need_g = leg.stretch.need_g()
-    first = max(leg.start, driven_m)
+    first = max(leg.start, truck.position)
     spec before_g = salt_g
     for meter in first..leg.end {
       invariant salt_g >= before_g + (meter - first) * need_g
@@ -45,7 +43,7 @@ pub fn needs_to_finish(truck: Truck) -> Needs {
       brine_ml += machine.brine_for(used_g)
     }
 
-    proof covers_leg(leg, driven_m, need_g, salt_g - before_g)
+    proof covers_leg(leg, truck.position, need_g, salt_g - before_g)
   }
 
   Needs { salt_g, brine_ml }
@@ -67,7 +65,7 @@ spec fn trial_run(route: Route, burst_end: Position, kmh: Speed, from: Int, feed
 }
 
 pub spec fn still_needed(truck: Truck, kmh: Speed) -> Amounts {
-  trial_run(truck.route, truck.burst_end, kmh, truck.record.meters.size, truck.feed)
+  trial_run(truck.route, truck.burst_end, kmh, truck.position, truck.feed)
 }
 
 spec fn has_enough_salt(truck: Truck, kmh: Speed) -> Bool {
@@ -85,17 +83,11 @@ pub spec fn is_forecast_kept(earlier: Truck, later: Truck, kmh: Speed) -> Bool {
 }
 
 spec fn has_salt_lasted(earlier: Truck, later: Truck, kmh: Speed) -> Bool {
-  has_enough_salt(later, kmh)
-    and every meter in driven_between(earlier, later) { meter.cause != :hopper_empty }
+  has_enough_salt(later, kmh) and had_salt(logged_between(earlier, later))
 }
 
 spec fn has_brine_lasted(earlier: Truck, later: Truck, kmh: Speed) -> Bool {
-  has_enough_brine(later, kmh)
-    and every meter in driven_between(earlier, later) { 3 * meter.brine_ml >= meter.salt_g }
-}
-
-spec fn driven_between(earlier: Truck, later: Truck) -> [Meter] {
-  later.record.log[min(earlier.record.log.size, later.record.log.size)..]
+  has_enough_brine(later, kmh) and had_brine(logged_between(earlier, later))
 }
 
 // The least salt that could treat these legs from a meter on, in hundredths of a gram.

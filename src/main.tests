@@ -37,8 +37,8 @@ fn status() -> Status { json.decode<Status>(send("status")) }
 test "an order is answered with the state of the trip" {
   with_server(() => {
     expect send("ann 1 drive 36 100\n")
-      == `{"type":"done","caller":"ann","number":1,"status":{"route_m":1000,"driven_m":100,`
-        + `"treated_m":87,"undertreated_m":13,"skipped_m":0,`
+      == `{"type":"done","caller":"ann","number":1,"status":{"route_m":1000,`
+        + `"pass":1,"position_m":100,"driven_m":100,"treated_m":87,"undertreated_m":13,"skipped_m":0,`
         + `"kmh":36,"belt_g_per_s":1400,"spinner_rpm":844,"blocked_percent":0,"burst_left_m":0,`
         + `"salt_loaded_g":200000,"salt_spread_g":13090,"salt_left_g":186910,`
         + `"brine_loaded_ml":50000,"brine_sprayed_ml":4397,"brine_left_ml":45603,`

@@ -11,6 +11,7 @@ import ./truck { Truck }
 type Length = Int where 1 <= it <= 40
 type Kmh = Int where 1 <= it <= 200
 type Percent = Int where 0 <= it <= 100
+type Spot = Int where 0 <= it <= 300
 type Supply = Int where 0 <= it <= 40_000
 
 table Road | width_cm: Int | g_per_m2: Int {
@@ -21,7 +22,15 @@ table Road | width_cm: Int | g_per_m2: Int {
 }
 
 type Caller = ann | bob | cai
-type Action = drive(Kmh, Length) | stop | burst(Length) | block(Percent) | refill(Supply, Supply)
+
+type Action =
+  | drive(Kmh, Length)
+  | stop
+  | burst(Length)
+  | block(Percent)
+  | refill(Supply, Supply)
+  | back(Spot)
+
 type Slip = Int where -2 <= it <= 1
 
 // `again` is the network's copy of an earlier datagram, and `slipped` is an order whose number may
@@ -30,16 +39,18 @@ type Step = next(Caller, Action) | slipped(Caller, Slip, Action) | again(u8)
 
 data Order { caller: Caller, number: Int, action: Action }
 
-// One meter of the route, and the number of its stretch.
-data Place { road: Road, stretch: Int }
+// One meter of the route, the number of its stretch, and what has happened to it.
+data Place { road: Road, stretch: Int, marks: List<Mark> = [] }
 
-// What happened to one meter.
-data Mark { salt_g: Int, brine_ml: Int, verdict: Verdict, cause: Cause? }
+// What one pass did to one meter.
+data Mark { pass: Int, salt_g: Int, brine_ml: Int, verdict: Verdict, cause: Cause? }
 
 data Model {
   places: List<Place>,
   salt_g: Int,
   brine_ml: Int,
+  pass: Int = 1,
+  at: Int = 0,
   kmh: Int = 0,
   feed: Int = 0,
   rpm: Int = 0,
@@ -47,7 +58,6 @@ data Model {
   burst_m: Int = 0,
   since_salt: List<Mark> = [],  // what has happened since salt was last added
   since_brine: List<Mark> = [],
-  marks: List<Mark> = [],
   log: List<(Order, Reply)> = [],  // every order that was carried out
 }
 
@@ -61,12 +71,26 @@ fn Road.max_kmh(self) -> Int {
   0
 }
 
+fn Place.best(self) -> Mark? {
+  for verdict in [Verdict.treated, :undertreated, :skipped] {
+    if @marks.last_where(mark => mark.verdict == verdict) is some(mark) { return mark }
+  }
+
+  none
+}
+
+fn Place.is_treated(self) -> Bool { @marks.any(mark => mark.verdict == :treated) }
+
+fn best_marks(places: [Place]) -> List<Mark> { places.filter_map(place => place.best()) }
+
+fn all_marks(places: [Place]) -> List<Mark> { places.flat_map(place => copy place.marks) }
+
 fn name_of(stretch: Int) -> Text { "B{4_000 + stretch}" }
 
 // The belt's setting for each meter that's left, worked out backward from the end of the route.
 fn Model.settings(self, kmh: Int) -> List<Int> {
   var settings = List<Int>(), setting = 0
-  for distance, place in reverse @places[@marks.size..] {
+  for distance, place in reverse @places[@at..] {
     aim_g = place.road.need_g() * if distance < @burst_m { 2 } else { 1 }
     setting = max(min((aim_g * kmh * 1_000).ceil_div(3_600), 4_000), setting - 3_600 / kmh)
     settings.push(setting)
@@ -80,12 +104,17 @@ fn Model.drive(edit self, kmh: Int, meters: Int) {
 }
 
 fn Model.drive_meter(edit self, kmh: Int, setting: Int) {
-  road = @places[@marks.size].road
+  road = @places[@at].road
   change = 3_600 / kmh
   @kmh = kmh
   @feed += (setting - @feed).clamp(-change, change)
   @rpm = min(road.width_cm + 4 * kmh, 1_400)
+  if not @places[@at].is_treated() { @spread(road, kmh) }
+  @at += 1
+  @burst_m = max(@burst_m - 1, 0)
+}
 
+fn Model.spread(edit self, road: Road, kmh: Int) {
   salt_g = min(@feed * 3_600 / (kmh * 1_000) * (100 - @blocked) / 100, @salt_g)
   brine_ml = min(salt_g.ceil_div(3), @brine_ml)
   is_short = salt_g * 100 < road.width_cm * road.g_per_m2
@@ -105,13 +134,12 @@ fn Model.drive_meter(edit self, kmh: Int, setting: Int) {
     :undertreated
   }
 
-  mark = Mark { salt_g, brine_ml, verdict, cause }
-  @marks.push(mark)
+  mark = Mark { pass: @pass, salt_g, brine_ml, verdict, cause }
+  @places[@at].marks.push(mark)
   @since_salt.push(mark)
   @since_brine.push(mark)
   @salt_g -= salt_g
   @brine_ml -= brine_ml
-  @burst_m = max(@burst_m - 1, 0)
 }
 
 fn Model.refill(edit self, salt_g: Int, brine_ml: Int) {
@@ -121,7 +149,7 @@ fn Model.refill(edit self, salt_g: Int, brine_ml: Int) {
   if brine_ml > 0 { @since_brine.clear() }
 }
 
-fn Model.left_m(self) -> Int { @places.size - @marks.size }
+fn Model.left_m(self) -> Int { @places.size - @at }
 
 fn Model.next_number(self, caller: Caller) -> Int {
   1 + @log.count(entry => entry.0.caller == caller)
@@ -142,6 +170,9 @@ fn Model.obey(edit self, order: Order) -> Reply {
     :block(percent) => @blocked = percent
     :refill(_, _) if @kmh > 0 => return @refusal(order, :moving)
     :refill(salt_g, brine_ml) => @refill(salt_g, brine_ml)
+    :back(meter) if meter >= @at => return @refusal(order, :not_behind)
+    :back(_) if @pass == 10 => return @refusal(order, :too_many_passes)
+    :back(at) => self = Model { ..self, pass: @pass + 1, at, kmh: 0, feed: 0, rpm: 0, burst_m: 0 }
   }
 
   reply = Reply.done(Done { caller: order.caller.name, number: order.number, status: @status() })
@@ -157,27 +188,31 @@ fn Model.refusal(self, order: Order, reason: Reason) -> Reply {
 // The grams for each meter that's left, found by sending a second truck on with plenty of salt.
 fn Model.forecast(self) -> List<Int> {
   var scout = Model { ..self, salt_g: 1_000_000_000, blocked: 0 }
+  for edit place in scout.places { place.marks.clear() }
   scout.drive(if @kmh == 0 { 40 } else { @kmh }, @left_m())
-  List.filled_by(@left_m(), distance => {
-    at = @marks.size + distance
-    max(scout.marks[at].salt_g, @places[at].road.need_g())
+  scout.places.filter_map(place => {
+    mark = try place.marks.last_where(mark => mark.pass == @pass)
+    max(mark.salt_g, place.road.need_g())
   })
 }
 
 fn count_of(marks: [Mark], verdict: Verdict) -> Int { marks.count(mark => mark.verdict == verdict) }
 
 fn Model.status(self) -> Status {
-  salt_spread_g = @marks.sum(mark => mark.salt_g)
-  brine_sprayed_ml = @marks.sum(mark => mark.brine_ml)
+  marks = best_marks(@places)
+  salt_spread_g = all_marks(@places).sum(mark => mark.salt_g)
+  brine_sprayed_ml = all_marks(@places).sum(mark => mark.brine_ml)
   doses = @forecast()
   salt_needed_g = doses.sum()
   brine_needed_ml = doses.sum(grams => grams.ceil_div(3))
   Status {
     route_m: @places.size,
-    driven_m: @marks.size,
-    treated_m: count_of(@marks, :treated),
-    undertreated_m: count_of(@marks, :undertreated),
-    skipped_m: count_of(@marks, :skipped),
+    pass: @pass,
+    position_m: @at,
+    driven_m: marks.size,
+    treated_m: count_of(marks, :treated),
+    undertreated_m: count_of(marks, :undertreated),
+    skipped_m: count_of(marks, :skipped),
     kmh: @kmh,
     belt_g_per_s: @feed,
     spinner_rpm: @rpm,
@@ -202,7 +237,7 @@ fn Model.stretches(self) -> List<StretchReport> {
   var reports = List<StretchReport>(), from_m = 0
   for places in @places.chunks_by(place => place.stretch) {
     to_m = from_m + places.size
-    marks = @marks[min(from_m, @marks.size)..min(to_m, @marks.size)]
+    marks = best_marks(places)
     state: State = if count_of(marks, :treated) == places.size {
       :treated
     } else if count_of(marks, :skipped) == places.size {
@@ -224,7 +259,7 @@ fn Model.stretches(self) -> List<StretchReport> {
       treated_m: count_of(marks, :treated),
       undertreated_m: count_of(marks, :undertreated),
       skipped_m: count_of(marks, :skipped),
-      salt_g: marks.sum(mark => mark.salt_g),
+      salt_g: all_marks(places).sum(mark => mark.salt_g),
       max_kmh: places[0].road.max_kmh(),
     })
 
@@ -236,7 +271,7 @@ fn Model.stretches(self) -> List<StretchReport> {
 
 fn Model.gaps(self) -> List<Gap> {
   var gaps = List<Gap>()
-  for at, mark in @marks {
+  for at, mark in best_marks(@places) {
     cause = mark.cause else continue
     stretch = @places[at].stretch
     var gap = Gap {
@@ -267,6 +302,7 @@ fn Order.line(self) -> Text {
     :block(0) => "clear"
     :block(percent) => "block {percent}"
     :refill(salt_g, brine_ml) => "refill {salt_g} {brine_ml}"
+    :back(meter) => "back {meter}"
   }
 
   "{@caller.name} {@number} {action}"
@@ -359,4 +395,37 @@ test "they agree on a long night, with several pages and every cause and state" 
   expect model.gaps().size > 40
   expect Cause.all.all(cause => model.gaps().any(gap => gap.cause == cause))
   expect State.all.all(state => model.stretches().any(report => report.state == state))
+}
+
+fn compare_night_of_passes(edit rng: random.Rng) -> Model {
+  plan = List.filled_by(30, _ => (Road.all[rng.below(4)], Length(1 + rng.below(20))))
+  steps = List.filled_by(160, _ => {
+    action: Action = match rng.below(14) {
+      0 => :stop
+      1 => :burst(1 + rng.below(40))
+      2 | 3 => :block([0, 0, 0, 30, 100][rng.below(5)])
+      4 | 5 => :back(rng.below(200))
+      6 | 7 | 8 => :refill(6_000 * rng.below(3), 2_000 * rng.below(3))
+      else => :drive([10, 20, 30, 60, 120][rng.below(5)], 1 + rng.below(40))
+    }
+
+    if rng.below(8) == 0 {
+      Step.again(u8(rng.below(3)))
+    } else {
+      :next(Caller.all[rng.below(3)], action)
+    }
+  })
+
+  compare(plan, steps, 12_000, 3_000)
+}
+
+// Generated trips seldom go back more than once or twice.
+test "they agree on nights of ten passes and several loads, where passes do better and worse" {
+  var rng = random.new(1)
+  models = List.filled_by(5, _ => compare_night_of_passes(edit rng))
+  expect models.all(model => model.pass == 10 and model.status().salt_loaded_g > 12_000)
+
+  places = models.flat_map(model => copy model.places)
+  expect places.any(place => place.marks.size > 1 and place.is_treated())
+  expect places.any(place => place.best() != place.marks.last())
 }

@@ -101,7 +101,7 @@ pub type Record {
   claim every at, salt_g in @salt_by_meter_g { salt_g == salt_spread_g(@log, at, at + 1) }
 
 // Treated beats undertreated, which beats skipped. Between equals, the later pass stands.
-spec fn is_no_better(meter: Meter, best: Meter) -> Bool {
+pub spec fn is_no_better(meter: Meter, best: Meter) -> Bool {
   if meter.verdict() == best.verdict() { return meter.pass <= best.pass }
   best.verdict() is :treated or meter.verdict() is :skipped
 }

@@ -16,6 +16,7 @@ pub type Action =
   | burst(Distance)
   | set_blockage(Blockage)
   | refill(salt_g: Load, brine_ml: Load)
+  | back(Position)
 
 // Each caller numbers its orders from 1, so that a repeated datagram can be recognized.
 pub data Order { caller: Caller, number: OrderNumber, action: Action }
@@ -24,7 +25,7 @@ pub type Request = order(Order) | status | stretches(from: StretchNumber) | gaps
 
 pub table Invalid | message: Str {
   request         | "expected status, stretches [FROM], gaps [METER], or CALLER NUMBER ACTION"
-  action          | "expected drive KMH METERS, stop, burst METERS, block PERCENT, clear or refill SALT_G BRINE_ML"
+  action          | "expected drive KMH METERS, stop, burst METERS, block PERCENT, clear, refill SALT_G BRINE_ML or back METER"
   caller          | "CALLER has to be 1 to 64 bytes"
   order_number    | "NUMBER has to be 1 to 1000000000000"
   speed           | "KMH has to be 1 to 200"
@@ -65,6 +66,7 @@ fn parse_action(words: [Str]) -> Action fails Invalid {
     ["block", percent] => :set_blockage(parse_blockage(percent))
     ["clear"] => :set_blockage(0)
     ["refill", salt, brine] => :refill(parse_load(salt, :salt), parse_load(brine, :brine))
+    ["back", meter] => :back(parse_position(meter))
     else => fail :action
   }
 }

@@ -16,6 +16,8 @@ expect action_of("burst 50") == :burst(50)
 expect action_of("block 100") == :set_blockage(100)
 expect action_of("clear") == :set_blockage(0)
 expect action_of("refill 0 1000000000") == :refill(0, 1_000_000_000)
+expect action_of("back 0") == :back(0)
+expect action_of("back 1000000") == :back(1_000_000)
 
 test "a request that can't be read is told what's wrong" {
   expect parse("Status") fails :request
@@ -41,6 +43,11 @@ test "a refill needs both of its amounts, in range" {
   expect action_of("refill {bad} 0") fails :salt
   expect action_of("refill 0 {bad}") fails :brine
   expect action_of("refill 5") fails :action
+}
+
+test "going back needs a meter, in range" {
+  expect action_of("back {each("-1", "1.5", "1000001")}") fails :position
+  expect action_of(each("back", "back 1 1")) fails :action
 }
 
 test "what isn't meant for this server is ignored" {

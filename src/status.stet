@@ -5,6 +5,8 @@ import ./truck { Truck, had_brine, had_salt }
 
 pub data Status is Json {
   route_m: Int,
+  pass: Int,
+  position_m: Int,
   driven_m: Int,
   treated_m: Int,
   undertreated_m: Int,
@@ -38,6 +40,7 @@ pub fn Status.of(truck: Truck) -> Status {
   claim result.brine_loaded_ml == truck.brine_loaded_ml
   claim result.brine_left_ml == truck.brine_left_ml
 
+  claim result.pass == truck.pass and result.position_m == truck.position
   claim result.kmh == (truck.kmh else 0)
   claim result.salt_needed_g == still_needed(truck, supposed_kmh(truck)).salt_g
   claim result.brine_needed_ml == still_needed(truck, supposed_kmh(truck)).brine_ml
@@ -51,7 +54,7 @@ pub fn Status.of(truck: Truck) -> Status {
       and had_brine(truck.record.log[truck.brine_added_at..]))
 
   // Whatever the trial run makes of it, the load isn't said to last if the road asks for more.
-  spec least_cg = least_salt_cg(truck.route.legs, truck.record.meters.size)
+  spec least_cg = least_salt_cg(truck.route.legs, truck.position)
   claim if result.salt_will_last { 100 * truck.salt_left_g >= least_cg }
   claim if result.brine_will_last { 3 * 100 * truck.brine_left_ml >= least_cg }
 
@@ -59,6 +62,8 @@ pub fn Status.of(truck: Truck) -> Status {
   tally = truck.record.tally
   Status {
     route_m: truck.route.length_m,
+    pass: truck.pass,
+    position_m: truck.position,
     driven_m: truck.record.driven_m(),
     treated_m: tally.treated_m,
     undertreated_m: tally.undertreated_m,

@@ -37,3 +37,11 @@ test "having run short is forgotten only for what a refill adds, and can happen 
   status = Status.of(truck)
   expect (status.salt_will_last, status.brine_will_last) == (salt_g > 0, brine_ml > 0)
 }
+
+test "going back doesn't forget that the load ran short" {
+  var truck = Truck.new(Route.new([road(1), road(10, 100, 1)]), 139, 100)
+  truck.drive(36, 5)
+  truck.go_back(1)
+  status = Status.of(truck)
+  expect status.salt_left_g >= status.salt_needed_g and not status.salt_will_last
+}

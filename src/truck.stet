@@ -2,8 +2,8 @@
 import ./control
 import ./forecast { is_forecast_kept }
 import ./machine { Blockage, Dose, Feed, Rpm, Speed, is_too_fast_for_belt, max_feed }
-import ./record { Cause, Meter, Record }
-import ./route { Distance, Position, Route, Stretch, Width }
+import ./record { Cause, Meter, Pass, Record, is_no_better, max_passes }
+import ./route { Distance, Position, Route, Stretch, Width, max_route_m }
 
 const max_load = 1_000_000_000
 
@@ -17,6 +17,8 @@ pub type Truck {
   pub readonly salt_left_g: Load,
   pub readonly brine_loaded_ml: Load,
   pub readonly brine_left_ml: Load,
+  pub readonly pass: Pass = 1,
+  pub readonly position: Position = 0,
   pub readonly kmh: Speed? = none,  // none while the truck is standing
   pub readonly feed: Feed = 0,
   pub readonly rpm: Rpm = 0,
@@ -29,8 +31,9 @@ pub type Truck {
   pub readonly salt_added_at: ProofOnly<Size> = proof_only(0),
   pub readonly brine_added_at: ProofOnly<Size> = proof_only(0),
 }
-  claim @record.meters.size <= @route.length_m
-  claim every meter in @record.log { meter.pass == 1 }
+  claim @position <= @record.meters.size <= @route.length_m
+  claim every meter in @record.log { meter.is_before(@pass, @position) }
+  claim @record.log.size <= (@pass - 1) * max_route_m + @position
 
   // The salt on the road plus the salt in the hopper is the salt that was loaded.
   claim @record.log.sum(meter => meter.salt_g) + @salt_left_g == @salt_loaded_g
@@ -69,11 +72,12 @@ pub spec fn had_brine(meters: [Meter]) -> Bool {
 }
 
 pub fn Truck.new(take route: Route, salt_g: Load, brine_ml: Load) -> Truck {
-  claim result.route == route and result.record.log.is_empty()
+  claim result.route == route and result.record.log.is_empty() and result.record.meters.is_empty()
   claim result.salt_loaded_g == salt_g and result.brine_loaded_ml == brine_ml
   claim result.salt_added_at == 0 and result.brine_added_at == 0
 
-  // It starts at rest, with a clear chute and no burst.
+  // It starts its first pass at rest, with a clear chute and no burst.
+  claim result.pass == 1 and result.position == 0
   claim result is Truck { kmh: none, feed: 0, rpm: 0, blockage: 0, burst_end: 0, .. }
 
   Truck {
@@ -87,13 +91,13 @@ pub fn Truck.new(take route: Route, salt_g: Load, brine_ml: Load) -> Truck {
 }
 
 pub fn Truck.left_m(self) -> Int {
-  claim @record.meters.size + result == @route.length_m
+  claim @position + result == @route.length_m
 
-  @route.length_m - @record.driven_m()
+  @route.length_m - @position
 }
 
 // Why the truck can't do as it's told.
-pub type Refusal = past_end | moving | too_much
+pub type Refusal = past_end | moving | too_much | not_behind | too_many_passes
 
 pub fn Truck.drive(edit self, kmh: Speed, distance_m: Distance) fails Refusal {
   claim fails == (distance_m > (old self).left_m())
@@ -105,20 +109,41 @@ pub fn Truck.drive(edit self, kmh: Speed, distance_m: Distance) fails Refusal {
   for _ in 0..distance_m { @drive_meter(kmh) }
 }
 
-// Each meter is recorded once, at the speed that was given. The blockage and the burst stand.
+// The truck moves on by that distance, at the speed that was given. The blockage and the burst
+// stand.
 pub spec fn has_driven(earlier: Truck, later: Truck, kmh: Speed, distance_m: Int) -> Bool {
   is_same_trip(earlier, later)
     and is_same_load(earlier, later)
     and later.kmh == kmh
     and later.blockage == earlier.blockage
     and later.burst_end == earlier.burst_end
-    and later.record.meters.size == earlier.record.meters.size + distance_m
-    and every meter in later.record.meters[earlier.record.meters.size..] { meter.kmh == kmh }
+    and later.pass == earlier.pass
+    and later.position == earlier.position + distance_m
+    and later.record.meters.size == max(earlier.record.meters.size, later.position)
+    and has_logged_drive(earlier, later, kmh)
 }
 
-// Whether `later` has the same route, and all that `earlier` had recorded.
+// The log gains just the meters that were driven, and leaves out none that wasn't already treated.
+spec fn has_logged_drive(earlier: Truck, later: Truck, kmh: Speed) -> Bool {
+  added = logged_between(earlier, later)
+  added.all(meter => {
+    meter.pass == later.pass and meter.kmh == kmh and earlier.position <= meter.at < later.position
+  })
+    and every at in earlier.position..later.position {
+      earlier.record.is_treated(at) or any meter in added { meter.at == at }
+    }
+}
+
+pub spec fn logged_between(earlier: Truck, later: Truck) -> [Meter] {
+  later.record.log[min(earlier.record.log.size, later.record.log.size)..]
+}
+
+// Whether `later` has the same route, and all that `earlier` had recorded, with no verdict worse.
 pub spec fn is_same_trip(earlier: Truck, later: Truck) -> Bool {
-  later.route == earlier.route and later.record.log.starts_with(earlier.record.log)
+  later.route == earlier.route
+    and later.record.log.starts_with(earlier.record.log)
+    and later.record.meters.size >= earlier.record.meters.size
+    and every at, best in earlier.record.meters { is_no_better(best, later.record.meters[at]) }
 }
 
 spec fn is_same_load(earlier: Truck, later: Truck) -> Bool {
@@ -135,24 +160,29 @@ fn Truck.drive_meter(edit self, kmh: Speed) {
 
   // A meter is judged by the weight and the width in its record, so those mustn't be more than the
   // machine could deliver.
-  spec at = old @record.meters.size
   claim (@feed - old @feed).abs() <= machine.feed_change_per_meter(kmh)
-  claim machine.can_deliver(@record.meters[at].salt_g, @feed, @blockage, kmh)
-  claim @record.meters[at].width_cm <= @rpm - 4 * kmh
+  claim every meter in logged_between(old self, self) {
+    machine.can_deliver(meter.salt_g, @feed, @blockage, kmh)
+      and meter.width_cm <= @rpm - 4 * kmh
+      and is_rightly_blamed(meter, @route.legs[@route.index_at(old @position)].stretch, old self)
+  }
 
-  claim is_rightly_blamed(@record.meters[at], @route.legs[@route.index_at(at)].stretch, old self)
-
-  index = @route.index_at(@record.driven_m())
-  setting = control.belt_setting(@route, index, @record.driven_m(), @burst_end, kmh)
+  index = @route.index_at(@position)
+  setting = control.belt_setting(@route, index, @position, @burst_end, kmh)
   feed = machine.next_feed(@feed, setting, kmh)
   throw = machine.throw_for(@route.legs[index].stretch.width_cm, kmh)
-  meter = @spread(@route.legs[index].stretch, kmh, feed, throw.width_cm)
 
-  @record.add(meter)
-  @salt_left_g -= meter.salt_g
-  @brine_left_ml -= meter.brine_ml
-  if meter.cause == :hopper_empty { @has_salt_run_short = true }
-  if meter.brine_ml < machine.brine_for(meter.salt_g) { @has_brine_run_short = true }
+  // The gate is shut over a treated meter, but the belt and the spinner run on.
+  if not @record.is_treated(@position) {
+    meter = @spread(@route.legs[index].stretch, kmh, feed, throw.width_cm)
+    @record.add(meter)
+    @salt_left_g -= meter.salt_g
+    @brine_left_ml -= meter.brine_ml
+    if meter.cause == :hopper_empty { @has_salt_run_short = true }
+    if meter.brine_ml < machine.brine_for(meter.salt_g) { @has_brine_run_short = true }
+  }
+
+  @position += 1
   @kmh = kmh
   @feed = feed
   @rpm = throw.rpm
@@ -178,7 +208,8 @@ spec fn is_rightly_blamed(meter: Meter, stretch: Stretch, truck: Truck) -> Bool 
 // Works out what falls on one meter, and judges the meter by that alone.
 fn Truck.spread(self, stretch: Stretch, kmh: Speed, feed: Feed, width_cm: Width) -> Meter {
   require width_cm <= stretch.width_cm
-  claim result.kmh == kmh and result.salt_g <= @salt_left_g and result.brine_ml <= @brine_left_ml
+  claim (result.pass, result.at, result.kmh) == (@pass, @position, kmh)
+  claim result.salt_g <= @salt_left_g and result.brine_ml <= @brine_left_ml
   claim machine.can_deliver(result.salt_g, feed, @blockage, kmh)
   claim is_fairly_judged(result, stretch) and is_rightly_blamed(result, stretch, self)
 
@@ -197,7 +228,7 @@ fn Truck.spread(self, stretch: Stretch, kmh: Speed, feed: Feed, width_cm: Width)
   }
 
   brine_ml: Dose = min(machine.brine_for(salt_g), @brine_left_ml)
-  Meter { pass: 1, at: @record.driven_m(), kmh, salt_g, brine_ml, width_cm, cause }
+  Meter { pass: @pass, at: @position, kmh, salt_g, brine_ml, width_cm, cause }
 }
 
 // The hopper's gate shuts as the truck halts, so no salt is spilled. The belt has to start again
@@ -229,7 +260,7 @@ pub spec fn has_set_blockage(earlier: Truck, later: Truck, blockage: Blockage) -
 pub fn Truck.burst(edit self, distance_m: Distance) {
   claim has_begun_burst(old self, self, distance_m)
 
-  @burst_end = max(@burst_end, min(@record.driven_m() + distance_m, @route.length_m))
+  @burst_end = max(@burst_end, min(@position + distance_m, @route.length_m))
 }
 
 pub spec fn has_begun_burst(earlier: Truck, later: Truck, distance_m: Int) -> Bool {
@@ -237,7 +268,38 @@ pub spec fn has_begun_burst(earlier: Truck, later: Truck, distance_m: Int) -> Bo
     and later.burst_left_m() == max(earlier.burst_left_m(), min(distance_m, earlier.left_m()))
 }
 
-pub fn Truck.burst_left_m(self) -> Int { max(@burst_end - @record.driven_m(), 0) }
+pub fn Truck.burst_left_m(self) -> Int { max(@burst_end - @position, 0) }
+
+// Begins the next pass, from a meter that's behind the truck.
+pub fn Truck.go_back(edit self, meter: Position) fails Refusal {
+  claim succeeds == can_go_back(old self, meter)
+  claim if fails { identical(self, old self) }
+  claim if succeeds { has_gone_back(old self, self, meter) }
+
+  if meter >= @position { fail :not_behind }
+  if @pass == max_passes { fail :too_many_passes }
+
+  @stop()
+  @burst_end = 0
+  @pass += 1
+  @position = meter
+}
+
+pub spec fn can_go_back(truck: Truck, meter: Position) -> Bool {
+  meter < truck.position and truck.pass < 10
+}
+
+pub spec fn has_gone_back(earlier: Truck, later: Truck, meter: Position) -> Bool {
+  later.pass == earlier.pass + 1 and identical(later, Truck {
+    ..earlier,
+    pass: later.pass,
+    position: meter,
+    kmh: none,
+    feed: 0,
+    rpm: 0,
+    burst_end: 0,
+  })
+}
 
 pub fn Truck.refill(edit self, salt_g: Load, brine_ml: Load) fails Refusal {
   claim succeeds == can_refill(old self, salt_g, brine_ml)

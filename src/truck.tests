@@ -172,3 +172,53 @@ test "a refill needs a standing truck, and room in both totals" {
   expect (truck.salt_loaded_g, truck.salt_left_g) == (max_load, max_load - 700)
   expect (truck.brine_loaded_ml, truck.brine_left_ml) == (max_load, max_load - 235)
 }
+
+test "going back halts the truck and ends its burst, but leaves the blockage and the record" {
+  var truck = truck_on([road(100)])
+  truck.drive(36, 50)
+  truck.burst(20)
+  truck.set_blockage(30)
+  before = copy truck.record
+  truck.go_back(10)
+  expect truck is Truck { pass: 2, position: 10, kmh: none, feed: 0, rpm: 0, blockage: 30, .. }
+  expect (truck.burst_left_m(), truck.left_m()) == (0, 90)
+  expect truck.record == before
+}
+
+test "the truck goes back only to a meter that's behind it, and for ten passes in all" {
+  var truck = truck_on([road(100)])
+  truck.drive(9, 50)
+  for meter in reverse 41..50 {
+    expect truck.go_back(meter + 1) fails :not_behind
+    truck.go_back(meter)
+  }
+
+  expect truck.go_back(41) fails :not_behind
+  expect truck.go_back(40) fails :too_many_passes
+}
+
+test "the belt gets going over treated meters, with the gate shut, and is ready for a gap" {
+  var truck = truck_on([road(100)], brine_ml: 10_000)
+  for blockage in [0, 100, 0] {
+    truck.set_blockage(blockage)
+    truck.drive(9, 20)
+  }
+
+  truck.go_back(0)
+  truck.drive(36, 70)
+  again = truck.record.log[60..]
+  expect again.map(meter => Int(meter.at))
+    == List.filled_by(30, i => if i < 20 { 20 + i } else { 40 + i })
+  expect truck.record.tally == Tally { treated_m: 70 }
+  expect (truck.record.salt_g, truck.record.brine_ml) == (70 * 140, 70 * 47)
+}
+
+test "an empty truck doesn't run short over treated meters, even in a burst" {
+  var truck = truck_on([road(10)], salt_g: 1_400, brine_ml: 470)
+  truck.drive(9, 10)
+  truck.go_back(0)
+  truck.burst(10)
+  truck.drive(9, 10)
+  expect truck.record.log.size == 10 and truck.feed == 700
+  expect not truck.has_salt_run_short and not truck.has_brine_run_short
+}

@@ -28,9 +28,10 @@ pub fn is_done_once(
   proof_only(identical(server, before) and (again == first or again is some(:refused(_))))
 }
 
-// Told that the salt will last, a truck that goes on at that speed with no new burst finds its
-// hopper empty on no meter from its last refill of salt on, however it's stopped, blocked or
-// refilled. Told that the brine will, it wets all the salt from its last refill of brine on.
+// Told that the salt will last, a truck that goes on at that speed, with no new burst and without
+// going back, finds its hopper empty on no meter from its last refill of salt on, however it's
+// stopped, blocked or refilled. Told that the brine will, it wets all the salt from its last refill
+// of brine on.
 pub fn does_load_last(take dispatcher: Dispatcher, datagrams: [List<u8>]) -> ProofOnly<Bool> {
   claim result
 
@@ -47,7 +48,7 @@ pub fn does_load_last(take dispatcher: Dispatcher, datagrams: [List<u8>]) -> Pro
       before.route,
       before.burst_end,
       kmh,
-      before.record.meters.size,
+      before.position,
       0,
       before.feed,
     )
@@ -61,13 +62,13 @@ pub fn does_load_last(take dispatcher: Dispatcher, datagrams: [List<u8>]) -> Pro
   )
 }
 
-// Whether a datagram orders a burst, or a drive at another speed.
+// Whether a datagram orders a burst, a drive at another speed, or the truck to go back.
 fn is_unforeseen(datagram: [u8], kmh: Speed) -> Bool {
   parsed = request.parse(datagram) catch _ { return false }
   some(:order(order)) = parsed else return false
   match order.action {
     :drive(ordered_kmh, _) => ordered_kmh != kmh
-    :burst(_) => true
+    :burst(_) | :back(_) => true
     :stop | :set_blockage(_) | :refill(_, _) => false
   }
 }

@@ -28,7 +28,7 @@ pub proof fn slower_start_needs_no_more(
 // The first meter that's yet to be driven, from the leg at `index` on.
 spec fn first_meter_left(truck: Truck, index: Int) -> Int {
   leg = truck.route.legs.get(index) else return truck.route.length_m
-  max(leg.start, truck.record.meters.size)
+  max(leg.start, truck.position)
 }
 
 // Whether these amounts, and the trial run from a meter on, add up to all that's needed.
