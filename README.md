@@ -53,8 +53,8 @@ A page has up to 20 stretches or gaps. If there are more, ask again from its `ne
 - The belt carries up to 4,000 g/s, and takes 4 s to get there from rest or back. So a sharp rise in speed undertreats some meters, and sharp braking wastes salt. The controller speeds the belt up ahead of a heavier stretch.
 - The spinner throws up to 14 m, less 4 cm for each km/h.
 - Each 3 g of salt is wetted with 1 ml of brine, rounded up on each meter.
-- The forecast supposes that the truck keeps its speed, or 40 km/h if it's standing, with a clear chute and no new burst. A meter where the belt would fall short counts for all that it needs.
-- Once a meter has been recorded as `hopper_empty`, `salt_will_last` stays false until a refill adds some salt. Once a meter's salt has gone short of brine, so does `brine_will_last`, until a refill adds some brine. So at the end of the route, they say whether the latest load did last.
+- The forecast runs from the truck to the route's end, and counts nothing for a meter that's already treated. It supposes that the truck keeps its speed, or 40 km/h if it's standing, with a clear chute and no new burst. A meter where the belt would fall short counts for all that it needs.
+- Once a meter has been recorded as `hopper_empty`, `salt_will_last` stays false until a refill adds some salt. Once a meter's salt has gone short of brine, so does `brine_will_last`, until a refill adds some brine. Going back doesn't clear either. So at the end of the route, they say whether the latest load did last.
 
 ## What's proved
 

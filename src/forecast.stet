@@ -5,7 +5,8 @@ part proofs/forecast
 
 import ./control
 import ./machine { Feed, Speed }
-import ./route { Leg, Position, Route }
+import ./record { Record }
+import ./route { Position, Route }
 import ./truck { Truck, had_brine, had_salt, logged_between }
 
 // A truck that's standing is expected to go on at this speed.
@@ -17,33 +18,29 @@ pub data Needs { salt_g: Int, brine_ml: Int }
 
 // Supposes that the truck keeps its speed, with a clear chute and no new burst. A meter where the
 // belt would fall short counts for all that it needs, so driving too fast can't flatter the load.
+// One that's already treated counts for nothing, though the belt runs on over it.
 pub fn needs_to_finish(truck: Truck) -> Needs {
-  claim 100 * result.salt_g >= least_salt_cg(truck.route.legs, truck.position)
+  claim 100 * result.salt_g >= least_salt_cg(truck.route, truck.record, truck.position)
   claim result.salt_g == still_needed(truck, supposed_kmh(truck)).salt_g
   claim result.brine_ml == still_needed(truck, supposed_kmh(truck)).brine_ml
 
   kmh = supposed_kmh(truck)
   var feed: Feed = truck.feed, salt_g = 0, brine_ml = 0
   for index, leg in truck.route.legs {
-    // The salt counted so far would cover the legs before this one.
-    invariant 100 * salt_g >= least_salt_cg(truck.route.legs[..index], truck.position)
     invariant is_partway(truck, kmh, first_meter_left(truck, index), feed, salt_g, brine_ml)
 
     need_g = leg.stretch.need_g()
-    first = max(leg.start, truck.position)
-    spec before_g = salt_g
-    for meter in first..leg.end {
-      invariant salt_g >= before_g + (meter - first) * need_g
+    for meter in max(leg.start, truck.position)..leg.end {
       invariant is_partway(truck, kmh, meter, feed, salt_g, brine_ml)
 
       setting = control.belt_setting(truck.route, index, meter, truck.burst_end, kmh)
       feed = machine.next_feed(feed, setting, kmh)
+      if truck.record.is_treated(meter) { continue }
+
       used_g = max(machine.dose(feed, kmh), need_g)
       salt_g += used_g
       brine_ml += machine.brine_for(used_g)
     }
-
-    proof covers_leg(leg, truck.position, need_g, salt_g - before_g)
   }
 
   Needs { salt_g, brine_ml }
@@ -52,20 +49,30 @@ pub fn needs_to_finish(truck: Truck) -> Needs {
 pub spec data Amounts { salt_g: Int, brine_ml: Int }
 
 // What the trial run uses from a meter to the end of the route, if the belt comes to it at `feed`.
-spec fn trial_run(route: Route, burst_end: Position, kmh: Speed, from: Int, feed: Feed) -> Amounts {
+spec fn trial_run(
+  route: Route,
+  record: Record,
+  burst_end: Position,
+  kmh: Speed,
+  from: Int,
+  feed: Feed,
+) -> Amounts {
   decreases route.length_m - from
   claim 0 <= result.salt_g <= 3 * result.brine_ml
+  claim from < 0 or 100 * result.salt_g >= least_salt_cg(route, record, from)
 
   if not (0 <= from < route.length_m) { return Amounts { salt_g: 0, brine_ml: 0 } }
   index = route.index_at(from)
   next = machine.next_feed(feed, control.belt_setting(route, index, from, burst_end, kmh), kmh)
+  rest = trial_run(route, record, burst_end, kmh, from + 1, next)
+  if record.is_treated(from) { return rest }
+
   used_g = max(machine.dose(next, kmh), route.legs[index].stretch.need_g())
-  rest = trial_run(route, burst_end, kmh, from + 1, next)
   Amounts { salt_g: used_g + rest.salt_g, brine_ml: machine.brine_for(used_g) + rest.brine_ml }
 }
 
 pub spec fn still_needed(truck: Truck, kmh: Speed) -> Amounts {
-  trial_run(truck.route, truck.burst_end, kmh, truck.position, truck.feed)
+  trial_run(truck.route, truck.record, truck.burst_end, kmh, truck.position, truck.feed)
 }
 
 spec fn has_enough_salt(truck: Truck, kmh: Speed) -> Bool {
@@ -90,13 +97,13 @@ spec fn has_brine_lasted(earlier: Truck, later: Truck, kmh: Speed) -> Bool {
   has_enough_brine(later, kmh) and had_brine(logged_between(earlier, later))
 }
 
-// The least salt that could treat these legs from a meter on, in hundredths of a gram.
-pub spec fn least_salt_cg(legs: [Leg], from: Int) -> Int {
-  legs.sum(leg => least_for_leg_cg(leg, from))
+// The least salt that could treat what's untreated from a meter on, in hundredths of a gram.
+pub spec fn least_salt_cg(route: Route, record: Record, from: Int) -> Int {
+  range_list(from, route.length_m).sum(at => least_for_meter_cg(route, record, at))
 }
 
-spec fn least_for_leg_cg(leg: Leg, from: Int) -> Int {
-  meters_left(leg, from) * (leg.stretch.width_cm * leg.stretch.salt_g_per_m2)
+spec fn least_for_meter_cg(route: Route, record: Record, at: Int) -> Int {
+  if not (0 <= at < route.length_m) or record.is_treated(at) { return 0 }
+  stretch = route.legs[route.index_at(at)].stretch
+  stretch.width_cm * stretch.salt_g_per_m2
 }
-
-spec fn meters_left(leg: Leg, from: Int) -> Int { max(leg.end - max(leg.start, from), 0) }

@@ -89,3 +89,38 @@ test "a truck that's standing is expected to go on at 40 km/h" {
   truck.drive(40, 200)
   expect standing.salt_g == truck.record.meters.sum(meter => max(Int(meter.salt_g), 140))
 }
+
+test "after going back, only the untreated meters ahead of the truck are counted" {
+  var truck = truck_on([road(100)])
+  for blockage in [100, 0, 50, 0] {
+    truck.set_blockage(blockage)
+    truck.drive(9, 20)
+  }
+
+  truck.go_back(15)
+  truck.drive(9, 1)
+  expect needs_to_finish(truck) == Needs { salt_g: (4 + 20 + 20) * 140, brine_ml: 44 * 47 }
+}
+
+test "on a second pass too, the forecast is exactly what a steady, safe speed goes on to use" (
+  lanes: List<Lane>,
+  first_pass: List<(Speed, LaneLength)>,
+  kmh: SafeSpeed,
+  burst_m: LaneLength?,
+) {
+  var truck = truck_on([road(60)] + lanes.map(lane => lane.stretch()) + [road(1)])
+  truck.drive(kmh, 60)
+  for (first_kmh, meters) in first_pass {
+    if meters <= truck.left_m() { truck.drive(first_kmh, meters) }
+  }
+
+  truck.go_back(0)
+  truck.drive(kmh, 59)
+  if burst_m is some(distance_m) { truck.burst(distance_m) }
+
+  needs = needs_to_finish(truck)
+  before = copy truck.record
+  truck.drive(kmh, truck.left_m())
+  expect truck.record.salt_g - before.salt_g == needs.salt_g
+  expect truck.record.brine_ml - before.brine_ml == needs.brine_ml
+}

@@ -185,12 +185,12 @@ fn Model.refusal(self, order: Order, reason: Reason) -> Reply {
   :refused(Refused { caller: order.caller.name, number: order.number, reason, next_number })
 }
 
-// The grams for each meter that's left, found by sending a second truck on with plenty of salt.
+// The grams for each meter that's left to spread, found by sending a second truck on with plenty of
+// salt.
 fn Model.forecast(self) -> List<Int> {
   var scout = Model { ..self, salt_g: 1_000_000_000, blocked: 0 }
-  for edit place in scout.places { place.marks.clear() }
   scout.drive(if @kmh == 0 { 40 } else { @kmh }, @left_m())
-  scout.places.filter_map(place => {
+  scout.places[@at..].filter_map(place => {
     mark = try place.marks.last_where(mark => mark.pass == @pass)
     max(mark.salt_g, place.road.need_g())
   })

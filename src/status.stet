@@ -54,7 +54,7 @@ pub fn Status.of(truck: Truck) -> Status {
       and had_brine(truck.record.log[truck.brine_added_at..]))
 
   // Whatever the trial run makes of it, the load isn't said to last if the road asks for more.
-  spec least_cg = least_salt_cg(truck.route.legs, truck.position)
+  spec least_cg = least_salt_cg(truck.route, truck.record, truck.position)
   claim if result.salt_will_last { 100 * truck.salt_left_g >= least_cg }
   claim if result.brine_will_last { 3 * 100 * truck.brine_left_ml >= least_cg }
 

@@ -46,6 +46,7 @@ pub fn does_load_last(take dispatcher: Dispatcher, datagrams: [List<u8>]) -> Pro
     spec before = server.truck
     proof forecast.slower_start_needs_no_more(
       before.route,
+      before.record,
       before.burst_end,
       kmh,
       before.position,

@@ -4,6 +4,7 @@ part of forecast
 // A belt that starts slower never uses more, so a stop doesn't spoil a forecast.
 pub proof fn slower_start_needs_no_more(
   route: Route,
+  record: Record,
   burst_end: Position,
   kmh: Speed,
   from: Int,
@@ -12,16 +13,16 @@ pub proof fn slower_start_needs_no_more(
 ) {
   require slower <= faster
   decreases route.length_m - from
-  claim trial_run(route, burst_end, kmh, from, slower).salt_g
-    <= trial_run(route, burst_end, kmh, from, faster).salt_g
-  claim trial_run(route, burst_end, kmh, from, slower).brine_ml
-    <= trial_run(route, burst_end, kmh, from, faster).brine_ml
+  claim trial_run(route, record, burst_end, kmh, from, slower).salt_g
+    <= trial_run(route, record, burst_end, kmh, from, faster).salt_g
+  claim trial_run(route, record, burst_end, kmh, from, slower).brine_ml
+    <= trial_run(route, record, burst_end, kmh, from, faster).brine_ml
 
   if 0 <= from < route.length_m {
     setting = control.belt_setting(route, route.index_at(from), from, burst_end, kmh)
     next_slower = machine.next_feed(slower, setting, kmh)
     next_faster = machine.next_feed(faster, setting, kmh)
-    slower_start_needs_no_more(route, burst_end, kmh, from + 1, next_slower, next_faster)
+    slower_start_needs_no_more(route, record, burst_end, kmh, from + 1, next_slower, next_faster)
   }
 }
 
@@ -40,14 +41,7 @@ spec fn is_partway(
   salt_g: Int,
   brine_ml: Int,
 ) -> Bool {
-  rest = trial_run(truck.route, truck.burst_end, kmh, meter, feed)
+  rest = trial_run(truck.route, truck.record, truck.burst_end, kmh, meter, feed)
   whole = still_needed(truck, kmh)
   salt_g + rest.salt_g == whole.salt_g and brine_ml + rest.brine_ml == whole.brine_ml
-}
-
-// Stated by itself, since the prover is slow to find this product in the middle of the loop.
-proof fn covers_leg(leg: Leg, from: Int, need_g: Int, used_g: Int) {
-  require 100 * need_g >= leg.stretch.width_cm * leg.stretch.salt_g_per_m2
-  require used_g >= meters_left(leg, from) * need_g
-  claim 100 * used_g >= least_for_leg_cg(leg, from)
 }
