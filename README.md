@@ -41,6 +41,7 @@ An order's reply has the `type` `done`, with a `status`, or `refused`, with the 
 | `status` | The truck's `pass` and `position_m`; the meters driven, treated, undertreated and skipped; the machine's settings; the salt and the brine that were loaded, have been used, are left and are still needed; and `salt_will_last` and `brine_will_last` |
 | `stretches [FROM]` | Each stretch's totals, from that number on, and its `state`: `ahead`, `underway`, `treated`, `undertreated` or `skipped`. Its `max_kmh` is the highest speed at which the belt's limit gives its weight and the spinner its width, or 0 if there's none |
 | `gaps [METER]` | Each run of meters that wasn't treated, from `from_m` up to but not including `to_m`, with its `verdict` and its `cause`: `hopper_empty`, `blocked`, `too_fast_for_belt`, `belt_lagging` or `too_fast_for_spinner` |
+| `meter METER` | That meter's records, oldest first, as `passes`. Each has its `pass`, `kmh`, `salt_g`, `verdict` and, unless it was treated, `cause`. There are none for a meter that's unreached or beyond the route |
 
 Coverage is for all the road that's been reached, wherever the truck is now. Each meter counts once, with its best verdict of any pass, and the cause from the latest pass with that verdict. Totals of salt and brine count every pass.
 

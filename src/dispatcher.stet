@@ -5,6 +5,7 @@ part proofs/dispatcher
 import json { Json }
 import ./coverage { Gaps, Stretches }
 import ./forecast { is_forecast_kept }
+import ./history { History }
 import ./machine { Speed }
 import ./request { Action, Caller, Order, OrderNumber }
 import ./status { Status }
@@ -24,6 +25,7 @@ pub type Reply =
   | status(Status)
   | stretches(Stretches)
   | gaps(Gaps)
+  | meter(History)
 
 pub Reply is Json { tag = :member("type") }
 
@@ -87,12 +89,17 @@ pub fn Dispatcher.answer(edit self, datagram: [u8]) -> Reply? {
     result == :gaps(coverage.gaps(@truck, from))
   }
 
+  claim if request.parse(datagram) returns some(:meter(at)) {
+    result == :meter(History.of(@truck.record, at))
+  }
+
   parsed = request.parse(datagram) catch e { return :invalid(Problem { message: e.message }) }
   match try parsed {
     :order(order) => @obey(order)
     :status => :status(Status.of(@truck))
     :stretches(from) => :stretches(coverage.stretches(@truck, from))
     :gaps(from) => :gaps(coverage.gaps(@truck, from))
+    :meter(at) => :meter(History.of(@truck.record, at))
   }
 }
 

@@ -3,6 +3,7 @@ import json
 import random
 import ./coverage { Gap, Gaps, State, StretchReport, Stretches }
 import ./dispatcher { Dispatcher, Done, Reason, Refused, Reply }
+import ./history { History, PassReport }
 import ./record { Cause, Verdict }
 import ./route { Route, Stretch }
 import ./status { Status }
@@ -43,7 +44,7 @@ data Order { caller: Caller, number: Int, action: Action }
 data Place { road: Road, stretch: Int, marks: List<Mark> = [] }
 
 // What one pass did to one meter.
-data Mark { pass: Int, salt_g: Int, brine_ml: Int, verdict: Verdict, cause: Cause? }
+data Mark { pass: Int, kmh: Int, salt_g: Int, brine_ml: Int, verdict: Verdict, cause: Cause? }
 
 data Model {
   places: List<Place>,
@@ -134,7 +135,7 @@ fn Model.spread(edit self, road: Road, kmh: Int) {
     :undertreated
   }
 
-  mark = Mark { pass: @pass, salt_g, brine_ml, verdict, cause }
+  mark = Mark { pass: @pass, kmh, salt_g, brine_ml, verdict, cause }
   @places[@at].marks.push(mark)
   @since_salt.push(mark)
   @since_brine.push(mark)
@@ -294,6 +295,16 @@ fn Model.gaps(self) -> List<Gap> {
   gaps
 }
 
+fn Model.history(self, meter: Int) -> History {
+  place = @places.get(meter) else return History { meter, passes: [] }
+  passes = place.marks.map(mark => {
+    Mark { pass, kmh, salt_g, verdict, cause, .. } = mark
+    PassReport { pass, kmh, salt_g, verdict, cause }
+  })
+
+  History { meter, passes }
+}
+
 fn Order.line(self) -> Text {
   action: Text = match @action {
     :drive(kmh, meters) => "drive {kmh} {meters}"
@@ -359,6 +370,10 @@ fn compare(plan: [(Road, Length)], steps: [Step], salt_g: Int, brine_ml: Int) ->
 
   expect all_stretches(edit server) == model.stretches()
   expect all_gaps(edit server) == model.gaps()
+  for meter in 0..=best_marks(model.places).size {
+    expect json.decode<History>(ask(edit server, "meter {meter}")) == model.history(meter)
+  }
+
   model
 }
 

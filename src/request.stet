@@ -21,10 +21,15 @@ pub type Action =
 // Each caller numbers its orders from 1, so that a repeated datagram can be recognized.
 pub data Order { caller: Caller, number: OrderNumber, action: Action }
 
-pub type Request = order(Order) | status | stretches(from: StretchNumber) | gaps(from: Position)
+pub type Request =
+  | order(Order)
+  | status
+  | stretches(from: StretchNumber)
+  | gaps(from: Position)
+  | meter(Position)
 
 pub table Invalid | message: Str {
-  request         | "expected status, stretches [FROM], gaps [METER], or CALLER NUMBER ACTION"
+  request         | "expected status, stretches [FROM], gaps [METER], meter METER, or CALLER NUMBER ACTION"
   action          | "expected drive KMH METERS, stop, burst METERS, block PERCENT, clear, refill SALT_G BRINE_ML or back METER"
   caller          | "CALLER has to be 1 to 64 bytes"
   order_number    | "NUMBER has to be 1 to 1000000000000"
@@ -49,6 +54,7 @@ pub fn parse(datagram: [u8]) -> Request? fails Invalid {
     ["stretches", from] => :stretches(parse_stretch_number(from))
     ["gaps"] => :gaps(0)
     ["gaps", from] => :gaps(parse_position(from))
+    ["meter", at] => :meter(parse_position(at))
     [caller, number, _, ..] => :order(Order {
       caller: Caller.of(caller) else fail :caller,
       number: OrderNumber.of(whole_number(number, :order_number)) else fail :order_number,

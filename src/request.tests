@@ -9,6 +9,9 @@ expect parse("stretches") == :stretches(1)
 expect parse("stretches 21") == :stretches(21)
 expect parse("gaps") == :gaps(0)
 expect parse("gaps 40") == :gaps(40)
+expect parse("meter 0") == :meter(0)
+expect parse("meter 1000000") == :meter(1_000_000)
+expect parse("meter 1 stop") == :order(Order { caller: "meter", number: 1, action: :stop })
 expect parse("siân  7 stop\n") == :order(Order { caller: "siân", number: 7, action: :stop })
 expect action_of("drive 1 1") == :drive(1, 1)
 expect action_of("drive 200 1000000") == :drive(200, 1_000_000)
@@ -21,6 +24,7 @@ expect action_of("back 1000000") == :back(1_000_000)
 
 test "a request that can't be read is told what's wrong" {
   expect parse("Status") fails :request
+  expect parse("meter") fails :request
   expect parse("ann 1") fails :request
   expect parse("{"a".repeat(65)} 1 stop") fails :caller
   expect parse("ann {each("0", "x", "1000000000001")} stop") fails :order_number
@@ -36,6 +40,7 @@ test "a number has to be whole and in range" {
   expect action_of("block 101") fails :blockage
   expect parse("stretches {bad}") fails :stretch_number
   expect parse("gaps 1000001") fails :position
+  expect parse("meter {each("-1", "1000001")}") fails :position
 }
 
 test "a refill needs both of its amounts, in range" {
