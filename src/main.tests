@@ -158,6 +158,24 @@ test "callers who drive at once, and repeat themselves, have each order carried 
   })
 }
 
+test "callers who refill and go back at once, and repeat themselves, have each done once" {
+  with_server(() => {
+    _ = send("ann 1 drive 36 100")
+    _ = send("ann 2 stop")
+    replies = simulate(only: [], () => tasks.map_index(6, i => {
+      _ = send("caller{i / 2} 1 refill 1000 10", socket: "socket{i}")
+      json.decode<Reply>(send("caller{i / 2} 2 back 50", socket: "socket{i}"))
+    }))
+
+    expect status()
+      is Status { salt_loaded_g: 203_000, brine_loaded_ml: 50_030, pass: 2, position_m: 50, .. }
+
+    // Both senders of the first order to go back are told so. For the rest, the truck is there.
+    expect replies.count(reply => reply is :done(_)) == 2
+    expect replies.count(reply => reply is :refused(Refused { reason: :not_behind, .. })) == 4
+  })
+}
+
 test "a bad route is refused at the start, with the reason" {
   (contents, reason) = each(
     ("[]", "no stretches"),
