@@ -1,0 +1,69 @@
+#!/usr/bin/env python3
+"""Drives ten passes of the longest route on the built server, and times every request."""
+import json
+import os
+import socket
+import subprocess
+import time
+
+PORT = int(os.environ["PORT"])
+ROUTE_M = 1_000_000
+LOAD = 100_000_000
+
+
+def ask(line):
+    with socket.socket(socket.AF_INET, socket.SOCK_DGRAM) as client:
+        client.settimeout(30)
+        started = time.monotonic()
+        client.sendto(line.encode(), ("127.0.0.1", PORT))
+        reply = json.loads(client.recv(65536))
+
+    seconds = time.monotonic() - started
+    print(f"{line}: {1000 * seconds:.1f} ms")
+    assert seconds < 1, line
+    return reply
+
+
+def check_pass(number):
+    # At 200 km/h the spinner is too narrow for this road, so each pass records every meter.
+    status = ask(f"driver {number} drive 200 {ROUTE_M}")["status"]
+    assert (status["pass"], status["driven_m"], status["treated_m"]) == (number, ROUTE_M, 0)
+    assert status["salt_spread_g"] + status["salt_left_g"] == number * LOAD
+    assert status["brine_sprayed_ml"] + status["brine_left_ml"] == number * LOAD
+
+    assert ask("status")["position_m"] == ROUTE_M
+    assert ask("stretches")["stretches"][0]["state"] == "undertreated"
+    assert ask("gaps")["gaps"][0]["from_m"] == 0
+    passes = ask(f"meter {ROUTE_M - 1}")["passes"]
+    assert [record["pass"] for record in passes] == list(range(1, number + 1))
+
+
+def check_trip():
+    for number in range(1, 10):
+        check_pass(number)
+        assert ask(f"guide {number} back 0")["status"]["position_m"] == 0
+        assert ask(f"loader {number} refill {LOAD} {LOAD}")["type"] == "done"
+
+    check_pass(10)
+    assert ask("guide 10 back 0")["reason"] == "too_many_passes"
+
+
+def run(stretches):
+    stretch = {"name": "A470", "length_m": ROUTE_M // stretches, "width_cm": 730}
+    with open("route.json", "w") as file:
+        json.dump([{**stretch, "salt_g_per_m2": [5, 8][i % 2]} for i in range(stretches)], file)
+
+    options = f"--port {PORT} --route route.json --salt-g {LOAD} --brine-ml {LOAD}".split()
+    server = subprocess.Popen([os.environ["PROGRAM"], *options], stdout=subprocess.PIPE)
+    try:
+        assert server.stdout.readline() == b"ready\n"
+        check_trip()
+        server.terminate()
+        assert server.wait(10) == 0
+    finally:
+        server.kill()
+
+
+# Driving is slowest with the most stretches, and a page is slowest when it has the whole route.
+run(10_000)
+run(1)
