@@ -1,7 +1,6 @@
 // What each pass did to each meter, and what that comes to.
 import json { Json }
-import ./machine { Dose, Speed, max_dose }
-import ./route { Position, Width, max_route_m }
+import ./route { Position, max_route_m }
 
 pub const max_passes = 10
 const max_log_size = max_passes * max_route_m
@@ -22,14 +21,15 @@ table rank(verdict: Verdict) -> Int {
 pub type Cause = hopper_empty | blocked | too_fast_for_belt | belt_lagging | too_fast_for_spinner
 pub Cause is Json
 
-// What one pass did to the meter that begins at `at`. `cause` is none if it treated it.
+// What one pass did to the meter that begins at `at`. `cause` is none if it treated it. The fields
+// are narrow since a trip can log ten million of these.
 pub data Meter {
-  pass: Pass,
-  at: Position,
-  kmh: Speed,
-  salt_g: Dose,
-  brine_ml: Dose,
-  width_cm: Width,
+  at: u32,
+  pass: u8,
+  kmh: u8,
+  salt_g: u16,
+  brine_ml: u16,
+  width_cm: u16,
   cause: Cause?,
 }
 

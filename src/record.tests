@@ -1,8 +1,8 @@
 // A record of one meter, whose passes each gave it this salt, for this cause.
-fn record_of(passes: [(Dose, Cause?)]) -> Record {
+fn record_of(passes: [(u16, Cause?)]) -> Record {
   var record = Record.new()
   for i, (salt_g, cause) in passes {
-    record.add(Meter { pass: i + 1, at: 0, kmh: 36, salt_g, brine_ml: 1, width_cm: 700, cause })
+    record.add(Meter { at: 0, pass: u8(i + 1), kmh: 36, salt_g, brine_ml: 1, width_cm: 700, cause })
   }
 
   record

@@ -228,7 +228,15 @@ fn Truck.spread(self, stretch: Stretch, kmh: Speed, feed: Feed, width_cm: Width)
   }
 
   brine_ml: Dose = min(machine.brine_for(salt_g), @brine_left_ml)
-  Meter { pass: @pass, at: @position, kmh, salt_g, brine_ml, width_cm, cause }
+  Meter {
+    at: u32(@position),
+    pass: u8(@pass),
+    kmh: u8(kmh),
+    salt_g: u16(salt_g),
+    brine_ml: u16(brine_ml),
+    width_cm: u16(width_cm),
+    cause,
+  }
 }
 
 // The hopper's gate shuts as the truck halts, so no salt is spilled. The belt has to start again
