@@ -57,16 +57,18 @@ pub fn Tally.of(meters: [Meter]) -> Tally {
   claim is_tally_of(result, meters)
 
   var tally = Tally {}
-  for meter in meters { tally.add(meter.verdict(), 1) }
+  for meter in meters { tally.add(meter.verdict()) }
 
   tally
 }
 
-fn Tally.add(edit self, verdict: Verdict, meters: Int) {
+fn Tally.add(edit self, verdict: Verdict) {
+  proved require @treated_m + @undertreated_m + @skipped_m < max_route_m
+
   match verdict {
-    :treated => @treated_m += meters
-    :undertreated => @undertreated_m += meters
-    :skipped => @skipped_m += meters
+    :treated => @treated_m += 1
+    :undertreated => @undertreated_m += 1
+    :skipped => @skipped_m += 1
   }
 }
 
@@ -120,6 +122,8 @@ pub fn Record.new() -> Record {
 pub fn Record.driven_m(self) -> Position { @meters.size }
 
 pub fn Record.is_treated(self, at: Position) -> Bool {
+  claim result == any meter in @log { meter.at == at and meter.cause is none }
+
   at < @meters.size and @meters[at].verdict() is :treated
 }
 
@@ -142,7 +146,7 @@ pub fn Record.add(edit self, meter: Meter) {
   if meter.at == @meters.size {
     @meters.push(meter)
     @salt_by_meter_g.push(meter.salt_g)
-    @tally.add(meter.verdict(), 1)
+    @tally.add(meter.verdict())
     return
   }
 
@@ -150,7 +154,7 @@ pub fn Record.add(edit self, meter: Meter) {
   standing = @meters[meter.at].verdict()
   if rank(meter.verdict()) >= rank(standing) {
     @meters[meter.at] = meter
-    @tally.add(standing, -1)
-    @tally.add(meter.verdict(), 1)
+    if standing is :skipped { @tally.skipped_m -= 1 } else { @tally.undertreated_m -= 1 }
+    @tally.add(meter.verdict())
   }
 }

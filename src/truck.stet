@@ -106,7 +106,19 @@ pub fn Truck.drive(edit self, kmh: Speed, distance_m: Distance) fails Refusal {
   claim is_forecast_kept(old self, self, kmh)
 
   if distance_m > @left_m() { fail :past_end }
-  for _ in 0..distance_m { @drive_meter(kmh) }
+  spec start = self
+  for driven_m in 0..distance_m {
+    // So far, it's just as a shorter drive would have left it.
+    invariant if driven_m == 0 {
+      identical(self, start)
+    } else {
+      has_driven(start, self, kmh, driven_m)
+    }
+
+    invariant is_forecast_kept(start, self, kmh)
+
+    @drive_meter(kmh)
+  }
 }
 
 // The truck moves on by that distance, at the speed that was given. The blockage and the burst
@@ -125,13 +137,20 @@ pub spec fn has_driven(earlier: Truck, later: Truck, kmh: Speed, distance_m: Int
 
 // The log gains just the meters that were driven, and leaves out none that wasn't already treated.
 spec fn has_logged_drive(earlier: Truck, later: Truck, kmh: Speed) -> Bool {
-  added = logged_between(earlier, later)
-  added.all(meter => {
-    meter.pass == later.pass and meter.kmh == kmh and earlier.position <= meter.at < later.position
-  })
-    and every at in earlier.position..later.position {
-      earlier.record.is_treated(at) or any meter in added { meter.at == at }
-    }
+  log = later.record.log
+  is_driven = every i in earlier.record.log.size..log.size {
+    log[i].pass == later.pass
+      and log[i].kmh == kmh
+      and earlier.position <= log[i].at < later.position
+  }
+
+  is_driven and every at in earlier.position..later.position {
+    earlier.record.is_treated(at) or is_logged(log, later.pass, at)
+  }
+}
+
+spec fn is_logged(log: [Meter], pass: Int, at: Int) -> Bool {
+  any meter in log { meter.pass == pass and meter.at == at }
 }
 
 pub spec fn logged_between(earlier: Truck, later: Truck) -> [Meter] {
