@@ -3,7 +3,7 @@ import json { Json }
 import ./machine { is_too_fast_for_belt }
 import ./record { Cause, Meter, Tally, Verdict, salt_spread_g }
 import ./route { Leg, Position, StretchNumber }
-import ./truck { Truck }
+import ./truck { Truck, is_fairly_judged }
 
 const page_size = 20
 
@@ -99,6 +99,10 @@ fn report_on(truck: Truck, number: StretchNumber) -> StretchReport {
   (start, end) = (min(leg.start, driven_m), min(leg.end, driven_m))
   meters = truck.record.meters[start..end]
   tally = Tally.of(meters)
+
+  // Each meter's best pass is in the log, so it was fairly judged.
+  prove every at in start..end { is_fairly_judged(truck.record.meters[at], leg.stretch) }
+
   StretchReport {
     number,
     name: leg.stretch.name,

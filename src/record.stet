@@ -72,6 +72,9 @@ fn Tally.add(edit self, verdict: Verdict) {
   }
 }
 
+// No more than a full log can hold, so that a whole route of these can be added up.
+type LoggedGrams = Int where 0 <= it <= max_log_size * 65_535
+
 // The log has all that was recorded, oldest first, and the other fields follow from it.
 pub type Record {
   pub readonly log: List<Meter> = [],
@@ -79,7 +82,7 @@ pub type Record {
   pub readonly tally: Tally = Tally {},
   pub readonly salt_g: Size = 0,
   pub readonly brine_ml: Size = 0,
-  salt_by_meter_g: List<Size> = [],
+  salt_by_meter_g: List<LoggedGrams> = [],
 }
   claim @log.size <= max_log_size and @meters.size <= max_route_m
 

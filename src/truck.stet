@@ -194,7 +194,20 @@ fn Truck.drive_meter(edit self, kmh: Speed) {
   // The gate is shut over a treated meter, but the belt and the spinner run on.
   if not @record.is_treated(@position) {
     meter = @spread(@route.legs[index].stretch, kmh, feed, throw.width_cm)
+    spec before = @record
     @record.add(meter)
+
+    // Recording this meter changes nothing on the road ahead.
+    proof forecast.only_road_ahead_matters(
+      @route,
+      before,
+      @record,
+      @burst_end,
+      kmh,
+      @position + 1,
+      feed,
+    )
+
     @salt_left_g -= meter.salt_g
     @brine_left_ml -= meter.brine_ml
     if meter.cause == :hopper_empty { @has_salt_run_short = true }

@@ -26,6 +26,28 @@ pub proof fn slower_start_needs_no_more(
   }
 }
 
+// Two records give the same trial run if they agree on which of its meters are treated.
+pub proof fn only_road_ahead_matters(
+  route: Route,
+  earlier: Record,
+  later: Record,
+  burst_end: Position,
+  kmh: Speed,
+  from: Size,
+  feed: Feed,
+) {
+  require every at in from..route.length_m { earlier.is_treated(at) == later.is_treated(at) }
+  decreases route.length_m - from
+  claim trial_run(route, earlier, burst_end, kmh, from, feed)
+    == trial_run(route, later, burst_end, kmh, from, feed)
+
+  if from < route.length_m {
+    setting = control.belt_setting(route, route.index_at(from), from, burst_end, kmh)
+    next = machine.next_feed(feed, setting, kmh)
+    only_road_ahead_matters(route, earlier, later, burst_end, kmh, from + 1, next)
+  }
+}
+
 // The first meter that's yet to be driven, from the leg at `index` on.
 spec fn first_meter_left(truck: Truck, index: Int) -> Int {
   leg = truck.route.legs.get(index) else return truck.route.length_m
