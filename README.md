@@ -1,6 +1,6 @@
 # Road Gritter Controller
 
-A UDP server that plays one gritting truck's salt spreader. Callers drive it along a route, order bursts and block its chute. It sets its belt and spinner to suit, records every meter as treated, undertreated or skipped, and says whether the load will finish the route.
+A UDP server that plays one gritting truck's salt spreader. Callers drive it along a route, order bursts, block its chute, refill it and send it back over the gaps. It sets its belt and spinner to suit, records every meter as treated, undertreated or skipped, and says whether the load will finish the route.
 
 ## Running it
 
@@ -59,16 +59,18 @@ A page has up to 20 stretches or gaps. If there are more, ask again from its `ne
 
 ## What's proved
 
-- Driving records each meter once, and no request changes what's been recorded. The status's three counts match the record, and add up to the meters driven.
-- The salt spread plus the salt left equals the salt loaded, to the gram, in the truck and in every status. The same goes for brine.
-- No meter that's driven too fast for the belt is called treated, and nor is its stretch. A meter is treated exactly when it got the full weight and width, and a stretch exactly when all of its meters did.
+- A pass records each meter that it drives once, unless it's already treated. A treated meter is never recorded or salted again. No request changes what's been recorded, or makes a meter's verdict worse.
+- A meter's verdict is its best of any pass, and its cause comes from the latest pass with that verdict. The status's three counts go by those, and add up to the meters reached.
+- The salt spread plus the salt left equals the salt loaded, to the gram, over all refills and passes, in the truck and in every status. The same goes for brine.
+- No pass treats a meter that it drove too fast for the belt. A meter is treated exactly when one pass gave it the full weight and width, and a stretch exactly when all of its meters are.
 - As each meter is recorded, it's credited with no more salt than the lagging belt got through the chute, and no more width than the spinner threw. It gets the first cause that's true of it.
-- The pages of stretches list each one once, in order, with its own name, place, totals and state. A stretch is called skipped exactly when all of it was driven and none of it got salt.
+- The pages of stretches list each one once, in order, with its own name, place, totals and state. Its salt counts every pass. A stretch is called skipped exactly when all of it was driven and none of it got salt. The belt's limit and the spinner can serve it at every speed up to its `max_kmh`, and at none above.
 - Each gap lies in the stretch that it names, and runs for just as long as the record has its verdict and cause there. The pages leave out no untreated meter.
-- An order does what it says. A drive records each of its meters at the order's speed, and a stop, a burst or a blockage changes just its own settings.
-- A caller's next order, counting from 1, is carried out if there's road for it and room for the caller. No other datagram changes anything, so a copy of an order is never carried out again, whatever has arrived in between. A copy of the caller's latest order gets its first reply.
-- Told that the salt will last, a truck that goes on at that speed with no new burst never records `hopper_empty`, however it's stopped or blocked. Told that the brine will last, it wets all of its salt. For a truck that was standing, that speed is 40 km/h.
-- Neither is said to last when there's less than the rest of the route asks for, or when it has already run short.
+- A meter's history has all of its records and no others, oldest first.
+- An order does what it says. A drive moves the truck by its distance, and records its meters at the order's speed. A stop, a burst or a blockage changes just its own settings, and a refill adds just its amounts. Going back halts the truck at that meter, ends its burst and begins the next pass, and changes nothing else.
+- A caller's next order, counting from 1, is carried out if there's room for the caller and the truck can do it: a drive needs the road, a refill a standing truck and room in both totals, and going back a meter behind the truck and a pass to spare. No other datagram changes anything, so a copy of an order is never carried out again, whatever has arrived in between. A copy of the caller's latest order gets its first reply.
+- Told that the salt will last, a truck that goes on at that speed, with no new burst and without going back, never records `hopper_empty`, however it's stopped, blocked or refilled. Told that the brine will last, it wets all of its salt. For a truck that was standing, that speed is 40 km/h.
+- Neither is said to last when there's less than the untreated road ahead of the truck asks for, or when it has run short since some was last added.
 - No datagram can make the server panic, and working out its reply always ends.
 
 The claims about orders and forecasts begin with the request as it was read, and end with the reply before it's written as JSON. A forecast holds from when its status was made, and the reply to a repeated order has the status from the first time. src/proofs/dispatcher.stet has the proofs, for any run of datagrams, that an order is done once and that the load lasts.
@@ -76,7 +78,7 @@ The claims about orders and forecasts begin with the request as it was read, and
 ## What's only tested
 
 - Reading requests, routes and options, writing replies, and passing datagrams between the socket and the dispatcher. That includes empty, broken and oversized datagrams, over real sockets.
-- Where the controller sets the belt and the spinner, and so just how much salt and brine each meter gets. That includes the doubling in a burst. Also the settings and the route's length that a status shows, the reason that a refusal gives, and the machine's figures, such as the belt's limit, which the claims share with the code. Every reply to three callers, who repeat and misnumber their orders, is compared with a plain model's.
+- Where the controller sets the belt and the spinner, and so just how much salt and brine each meter gets. That includes the doubling in a burst, and that they run as usual over treated meters. Also the settings and the route's length that a status shows, the reason that a refusal gives, and the machine's figures, such as the belt's limit, which the claims share with the code. Every reply to three callers, who repeat and misnumber their orders, is compared with a plain model's.
 - That a steady, safe speed treats everything once the belt has started.
-- That the forecast asks for no more than it should: at a steady, safe speed, it's exactly what goes on to be used.
-- Many callers at once, and the largest route, on which the slowest request takes about 0.1 s.
+- That the forecast asks for no more than it should: at a steady, safe speed, it's exactly what goes on to be used, on a first pass or a second.
+- Many callers at once, and ten passes of the largest route, in which the slowest request takes about 0.2 s. Measured by hand, the server then holds about 190 MB.
