@@ -1,16 +1,17 @@
 # Notes
 
 ## Open questions
-None.
+- Should the tolerance also excuse driving too fast for the belt? At 10%, Storey Arms at 37 km/h gets 389 g of its 400 g, which the tolerance's ticket calls enough. But SPEC.md and rule 3 say that such a meter is never treated, and the ticket doesn't lift that. So it stays undertreated, with the cause that it has without a tolerance, and the supervisor still sees a gap there.
 
 ## What must always hold
 1. A pass records each meter that it drives once, as treated, undertreated or skipped, unless the meter is already treated. No order changes what a pass has recorded, or makes a meter's verdict worse, and a treated meter is never salted again.
 2. Over all refills and passes, the salt spread plus the salt remaining equals the salt loaded, to the gram. So does the brine, to the milliliter.
-3. A pass never treats a meter that it drove too fast for the belt.
-4. A meter is called treated only if one pass gave it the full weight of salt across the full width, at a speed that the belt could serve, and a stretch only if all of its meters are. Salt from different passes never adds up to a treatment.
+3. A pass never treats a meter that it drove too fast for the belt, whatever the tolerance.
+4. A meter is called treated only if one pass gave it enough salt across the full width, at a speed that the belt could serve, and a stretch only if all of its meters are. With a tolerance of N%, enough is at least (100 − N)% of the whole grams that it needs. Salt from different passes never adds up to a treatment.
 5. An order is carried out once, however often the network delivers it, and one that's refused changes nothing.
 6. No status says that the salt will last if, when it's made, the untreated road from the truck to the route's end needs more than the hopper holds, or the salt has run short since some was last added. Told that it will, a truck that goes on at that speed, with no new burst and without going back, never runs short. The same goes for brine.
 7. No datagram can bring the server down and lose the record.
+8. A first pass spreads exactly the same salt and brine, whatever the tolerance.
 
 ## Other rules
 - The truck doesn't move with the clock. A caller gives a speed and a distance, so the same orders always give the same record.
@@ -27,8 +28,10 @@ None.
 - Bursts don't add up: the one that ends later stands. A meter in a burst is judged by the route's weight, not the doubled one.
 - Salt that a blockage holds back stays in the hopper, and the belt isn't sped up to make up for it.
 - No salt is spilled at a stop, and the belt then starts from rest.
-- A meter needs a whole number of grams, rounded up, and a stretch's `max_kmh` goes by that. Extra salt on one meter doesn't make up for another.
-- A meter that's short of salt for several reasons gets the first of `hopper_empty`, `blocked`, `too_fast_for_belt` and `belt_lagging`, however slight the blockage. The spinner is blamed only when the weight was right.
+- A meter needs a whole number of grams, rounded up, and a stretch's `max_kmh` and what's too fast for the belt go by all of that, with no tolerance. Extra salt on one meter doesn't make up for another.
+- A meter that's short of salt or was driven too fast for the belt gets the first that applies of `hopper_empty`, `blocked`, `too_fast_for_belt` and `belt_lagging`, however slight the blockage. The hopper counts as empty if it holds less than the meter's full weight.
+- The spinner is blamed exactly when a meter got enough salt over too little width, even if it was also driven too fast for the belt.
+- The salt has run short only when a meter is recorded as `hopper_empty`. If the hopper's last grams treat the last meter within the tolerance, the load has lasted, though the forecast said that it wouldn't.
 - A stretch that the machine can't treat at any speed is accepted, and recorded as undertreated.
 - A datagram gets no reply if it's over 512 bytes, isn't UTF-8, or doesn't begin with an ASCII letter.
 - A route has at most 1,000 km and 10,000 stretches. A stretch has at most 50 m of width, 1,000 g/m² and 120 bytes of name. A load is at most 1,000,000,000 g or ml. The server exits with 2 at the start if any of these is broken.
