@@ -1,9 +1,9 @@
 // Reports on where the road was treated, a page at a time so that a reply fits in a datagram.
 import json { Json }
-import ./machine { is_too_fast_for_belt }
+import ./machine
 import ./record { Cause, Meter, Tally, Verdict, salt_spread_g }
 import ./route { Leg, Position, StretchNumber }
-import ./truck { Truck, is_fairly_judged }
+import ./truck { Truck, is_fairly_judged, is_well_spread }
 
 const page_size = 20
 
@@ -79,14 +79,11 @@ spec fn is_all_bare(truck: Truck, leg: Leg) -> Bool {
     and every at in leg.start..leg.end { truck.record.meters[at].salt_g == 0 }
 }
 
-// Whether every meter of a leg has been driven, slowly enough for the belt, and got the full weight
+// Whether every meter of a leg has been driven, slowly enough for the belt, and got enough salt
 // across the full width.
 spec fn is_all_treated(truck: Truck, leg: Leg) -> Bool {
   leg.end <= truck.record.meters.size and every at in leg.start..leg.end {
-    meter = truck.record.meters[at]
-    not is_too_fast_for_belt(leg.stretch, meter.kmh)
-      and 100 * meter.salt_g >= leg.stretch.width_cm * leg.stretch.salt_g_per_m2
-      and meter.width_cm == leg.stretch.width_cm
+    is_well_spread(truck.record.meters[at], leg.stretch, truck.tolerance)
   }
 }
 
@@ -101,7 +98,9 @@ fn report_on(truck: Truck, number: StretchNumber) -> StretchReport {
   tally = Tally.of(meters)
 
   // Each meter's best pass is in the log, so it was fairly judged.
-  prove every at in start..end { is_fairly_judged(truck.record.meters[at], leg.stretch) }
+  prove every at in start..end {
+    is_fairly_judged(truck.record.meters[at], leg.stretch, truck.tolerance)
+  }
 
   StretchReport {
     number,

@@ -25,9 +25,9 @@ pub type Dose = Int where 0 <= it <= max_dose
 // How much of the chute between the belt and the spinner is blocked, in percent.
 pub type Blockage = Int where 0 <= it <= 100
 
-// Whether a stretch asks for more grams a second than the belt can carry.
+// Whether a stretch's full weight, in whole grams a meter, is more than the belt can carry.
 pub spec fn is_too_fast_for_belt(stretch: Stretch, kmh: Int) -> Bool {
-  grams_an_hour = kmh * 1_000 * stretch.width_cm * stretch.salt_g_per_m2 / 100
+  grams_an_hour = kmh * 1_000 * stretch.need_g()
   grams_an_hour > max_feed * 3_600
 }
 

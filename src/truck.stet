@@ -10,8 +10,12 @@ const max_load = 1_000_000_000
 // The grams in a hopper, or the milliliters in a tank.
 pub type Load = Int where 0 <= it <= max_load
 
+// How far a meter's salt may fall short of what it needs and still be enough, in percent.
+pub type Tolerance = Int where 0 <= it <= 20
+
 pub type Truck {
   pub readonly route: Route,
+  pub readonly tolerance: Tolerance,
   pub readonly record: Record,
   pub readonly salt_loaded_g: Load,
   pub readonly salt_left_g: Load,
@@ -45,22 +49,40 @@ pub type Truck {
 
   claim every meter in @record.log {
     every leg in @route.legs {
-      if leg.start <= meter.at < leg.end { is_fairly_judged(meter, leg.stretch) }
+      if leg.start <= meter.at < leg.end { is_fairly_judged(meter, leg.stretch, @tolerance) }
     }
   }
 
   // This covers any method that's added later, too.
   claim every method { is_same_trip(old self, self) }
 
-// A meter is called treated exactly when it got the full weight across the full width, and never
-// when it was driven too fast for the belt. It's called skipped exactly when it got no salt.
-pub spec fn is_fairly_judged(meter: Meter, stretch: Stretch) -> Bool {
-  has_weight = 100 * meter.salt_g >= stretch.width_cm * stretch.salt_g_per_m2
-  has_width = meter.width_cm == stretch.width_cm
-  is_treated = meter.verdict() is :treated
-  is_treated == (has_weight and has_width)
-    and not (is_treated and is_too_fast_for_belt(stretch, meter.kmh))
+// A meter is called treated exactly when it got enough salt across the full width, and wasn't
+// driven too fast for the belt. It's called skipped exactly when it got no salt.
+pub spec fn is_fairly_judged(meter: Meter, stretch: Stretch, tolerance: Tolerance) -> Bool {
+  (meter.verdict() is :treated) == is_well_spread(meter, stretch, tolerance)
     and (meter.verdict() is :skipped) == (meter.salt_g == 0)
+    and is_safely_judged(meter, stretch)
+}
+
+pub spec fn is_well_spread(meter: Meter, stretch: Stretch, tolerance: Tolerance) -> Bool {
+  is_enough_salt(meter, stretch, tolerance)
+    and meter.width_cm == stretch.width_cm
+    and not is_too_fast_for_belt(stretch, meter.kmh)
+}
+
+spec fn is_enough_salt(meter: Meter, stretch: Stretch, tolerance: Tolerance) -> Bool {
+  100 * meter.salt_g >= (100 - tolerance) * stretch.need_g()
+}
+
+// No tolerance hides a meter that lacks over a fifth of the route's weight, or sends a truck back
+// for one that got all of it across the full width.
+spec fn is_safely_judged(meter: Meter, stretch: Stretch) -> Bool {
+  asked_cg = stretch.width_cm * stretch.salt_g_per_m2
+  if meter.verdict() is :treated {
+    5 * 100 * meter.salt_g >= 4 * asked_cg
+  } else {
+    100 * meter.salt_g < asked_cg or meter.width_cm < stretch.width_cm
+  }
 }
 
 pub spec fn had_salt(meters: [Meter]) -> Bool {
@@ -71,9 +93,15 @@ pub spec fn had_brine(meters: [Meter]) -> Bool {
   every meter in meters { 3 * meter.brine_ml >= meter.salt_g }
 }
 
-pub fn Truck.new(take route: Route, salt_g: Load, brine_ml: Load) -> Truck {
+pub fn Truck.new(
+  take route: Route,
+  salt_g: Load,
+  brine_ml: Load,
+  tolerance: Tolerance = 0,
+) -> Truck {
   claim result.route == route and result.record.log.is_empty() and result.record.meters.is_empty()
   claim result.salt_loaded_g == salt_g and result.brine_loaded_ml == brine_ml
+  claim result.tolerance == tolerance
   claim result.salt_added_at == 0 and result.brine_added_at == 0
 
   // It starts its first pass at rest, with a clear chute and no burst.
@@ -82,6 +110,7 @@ pub fn Truck.new(take route: Route, salt_g: Load, brine_ml: Load) -> Truck {
 
   Truck {
     route,
+    tolerance,
     record: Record.new(),
     salt_loaded_g: salt_g,
     salt_left_g: salt_g,
@@ -157,9 +186,11 @@ pub spec fn logged_between(earlier: Truck, later: Truck) -> [Meter] {
   later.record.log[min(earlier.record.log.size, later.record.log.size)..]
 }
 
-// Whether `later` has the same route, and all that `earlier` had recorded, with no verdict worse.
+// Whether `later` has the same route and tolerance, and all that `earlier` had recorded, with no
+// verdict worse.
 pub spec fn is_same_trip(earlier: Truck, later: Truck) -> Bool {
   later.route == earlier.route
+    and later.tolerance == earlier.tolerance
     and later.record.log.starts_with(earlier.record.log)
     and later.record.meters.size >= earlier.record.meters.size
     and every at, best in earlier.record.meters { is_no_better(best, later.record.meters[at]) }
@@ -223,17 +254,21 @@ fn Truck.drive_meter(edit self, kmh: Speed) {
 // Whether a meter's cause was true of the truck that came to it, and no earlier cause was.
 spec fn is_rightly_blamed(meter: Meter, stretch: Stretch, truck: Truck) -> Bool {
   need_g = stretch.need_g()
-  has_weight = meter.salt_g >= need_g
+  has_enough = is_enough_salt(meter, stretch, truck.tolerance)
+  is_narrow = meter.width_cm < stretch.width_cm
   is_empty = truck.salt_left_g < need_g
   is_blocked = truck.blockage > 0
   is_beyond_belt = need_g * meter.kmh * 1_000 > max_feed * 3_600
-  cause = meter.cause else return has_weight and not is_empty
+
+  // Enough salt leaves only the spinner to blame, unless the truck outran the belt.
+  is_short = not has_enough or (is_beyond_belt and not is_narrow)
+  cause = meter.cause else return not is_short and meter.salt_g <= truck.salt_left_g
   match cause {
-    :hopper_empty => not has_weight and is_empty
-    :blocked => not (has_weight or is_empty) and is_blocked
-    :too_fast_for_belt => not (has_weight or is_empty or is_blocked) and is_beyond_belt
-    :belt_lagging => not (has_weight or is_empty or is_blocked or is_beyond_belt)
-    :too_fast_for_spinner => has_weight and meter.width_cm < stretch.width_cm
+    :hopper_empty => is_short and is_empty
+    :blocked => is_short and not is_empty and is_blocked
+    :too_fast_for_belt => is_short and not (is_empty or is_blocked) and is_beyond_belt
+    :belt_lagging => is_short and not (is_empty or is_blocked or is_beyond_belt)
+    :too_fast_for_spinner => has_enough and is_narrow
   }
 }
 
@@ -243,17 +278,23 @@ fn Truck.spread(self, stretch: Stretch, kmh: Speed, feed: Feed, width_cm: Width)
   claim (result.pass, result.at, result.kmh) == (@pass, @position, kmh)
   claim result.salt_g <= @salt_left_g and result.brine_ml <= @brine_left_ml
   claim machine.can_deliver(result.salt_g, feed, @blockage, kmh)
-  claim is_fairly_judged(result, stretch) and is_rightly_blamed(result, stretch, self)
+  claim is_fairly_judged(result, stretch, @tolerance) and is_rightly_blamed(result, stretch, self)
 
   need_g = stretch.need_g()
   salt_g: Dose = min(machine.past_blockage(machine.dose(feed, kmh), @blockage), @salt_left_g)
-  cause: Cause? = if salt_g >= need_g {
-    if width_cm < stretch.width_cm { :too_fast_for_spinner } else { none }
+  has_enough = 100 * salt_g >= (100 - @tolerance) * need_g
+
+  // A meter that's driven too fast for the belt is never treated, even within the tolerance.
+  is_beyond_belt = machine.dose(max_feed, kmh) < need_g
+  cause: Cause? = if has_enough and width_cm < stretch.width_cm {
+    :too_fast_for_spinner
+  } else if has_enough and not is_beyond_belt {
+    none
   } else if @salt_left_g < need_g {
     :hopper_empty
   } else if @blockage > 0 {
     :blocked
-  } else if machine.dose(max_feed, kmh) < need_g {
+  } else if is_beyond_belt {
     :too_fast_for_belt
   } else {
     :belt_lagging

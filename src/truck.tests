@@ -1,8 +1,13 @@
 import ./record { Tally }
 import ./samples { Lane, SafeSpeed, road }
 
-fn truck_on(stretches: [Stretch], salt_g: Load = 1_000_000, brine_ml: Load = 0) -> Truck {
-  Truck.new(Route.new(stretches), salt_g, brine_ml)
+fn truck_on(
+  stretches: [Stretch],
+  salt_g: Load = 1_000_000,
+  brine_ml: Load = 0,
+  tolerance: Tolerance = 0,
+) -> Truck {
+  Truck.new(Route.new(stretches), salt_g, brine_ml, tolerance)
 }
 
 fn Truck.doses(self, from: Int = 0) -> List<Int> {
@@ -221,4 +226,66 @@ test "an empty truck doesn't run short over treated meters, even in a burst" {
   truck.drive(9, 10)
   expect truck.record.log.size == 10 and truck.feed == 700
   expect not truck.has_salt_run_short and not truck.has_brine_run_short
+}
+
+test "exactly the tolerated weight is enough, and a gram less isn't" {
+  tolerance = each(0..=20)
+  var truck = truck_on([road(2, 500, 20)], tolerance: tolerance)
+  for blockage in [tolerance, tolerance + 1] {
+    truck.set_blockage(blockage)
+    truck.drive(5, 1)
+  }
+
+  expect truck.doses() == [100 - tolerance, 99 - tolerance]
+  expect truck.causes() == [none, :blocked]
+}
+
+test "no tolerance makes up for no salt, however little a meter needs" {
+  var truck = truck_on([road(2, 1, 1)], salt_g: 1, tolerance: 20)
+  truck.drive(5, 2)
+  expect truck.record.tally == Tally { treated_m: 1, skipped_m: 1 }
+}
+
+// The second road needs 109.5 g, which the belt could carry at 131 km/h, but not its whole 110 g.
+test "no tolerance treats a meter that's driven too fast for the belt" {
+  (stretch, top_kmh, salt_g) = each((road(300, 1_000, 40), 36, 389), (road(300, 730, 15), 130, 109))
+  var truck = truck_on([stretch], tolerance: each(0, 10, 20))
+  truck.drive(top_kmh, 200)
+  expect truck.causes(from: 199) == [none]
+
+  truck.drive(top_kmh + 1, 100)
+  expect truck.doses().last() == salt_g
+  expect truck.causes(from: 200) == [:too_fast_for_belt]
+}
+
+test "such a meter keeps the cause that it has without a tolerance" {
+  var truck = truck_on([road(100, 1_000, 40)], salt_g: 12_372, tolerance: each(0, 10))
+  truck.drive(37, 50)
+  truck.set_blockage(1)
+  truck.drive(37, 2)
+  expect truck.doses(from: 49) == [389, 385, 380]
+  expect truck.causes(from: 49) == [:too_fast_for_belt, :blocked, :hopper_empty]
+}
+
+test "enough salt on too narrow a strip is the spinner's fault, even beyond the belt's limit" {
+  tolerance = each(0, 10)
+  var truck = truck_on([road(100, 1_300, 30)], tolerance: tolerance)
+  truck.drive(38, 100)
+  expect truck.doses().last() == 378
+  expect truck.causes(from: 99)
+    == [if tolerance == 0 { :too_fast_for_belt } else { :too_fast_for_spinner }]
+}
+
+test "the hopper's last grams can be enough, and if they aren't, it's empty" {
+  last_g = each(125, 126)
+  var truck = truck_on([road(2)], salt_g: 140 + last_g, tolerance: 10)
+  truck.drive(9, 2)
+  expect truck.causes(from: 1) == [if last_g == 126 { none } else { :hopper_empty }]
+  expect truck.has_salt_run_short == (last_g == 125)
+}
+
+test "a meter without enough blames a hopper that holds less than its full weight" {
+  var truck = truck_on([road(1)], salt_g: 139, tolerance: 10)
+  truck.drive(36, 1)
+  expect truck.causes() == [:hopper_empty]
 }
