@@ -1,4 +1,4 @@
-// gritter --port PORT --route FILE --salt-g GRAMS --brine-ml MILLILITERS
+// gritter --port PORT --route FILE --salt-g GRAMS --brine-ml MILLILITERS [--tolerance-percent N]
 //
 // Plays one gritting truck's spreader over UDP. It listens only on this machine, since nobody signs
 // in, and since its replies are larger than its requests and could be used to flood someone else.
@@ -16,16 +16,17 @@ import tasks
 import ./dispatcher { Dispatcher }
 import ./request { max_datagram_size }
 import ./route { Route, Stretch }
-import ./truck { Load, Truck }
+import ./truck { Load, Tolerance, Truck }
 
 const host: Host = "127.0.0.1"
 
 // Plays one gritting truck's spreader, for callers on this machine.
 data Options is cli.Cli {
-  port: net.Port,   // the UDP port to listen on
-  route: cli.File,  // a JSON list of the stretches to treat
-  salt_g: Load,     // the grams of salt in the hopper
-  brine_ml: Load,   // the milliliters of brine in the tank
+  port: net.Port,                    // the UDP port to listen on
+  route: cli.File,                   // a JSON list of the stretches to treat
+  salt_g: Load,                      // the grams of salt in the hopper
+  brine_ml: Load,                    // the milliliters of brine in the tank
+  tolerance_percent: Tolerance = 0,  // how far a treated meter's salt may fall short
 }
 
 // Answers one datagram at a time. Returns true if it was told to stop, and false if the socket
@@ -57,7 +58,7 @@ fn main() -> u8 {
   }
 
   route = Route.new(stretches) catch e { return io.report(2, "gritter: {e}") }
-  truck = Truck.new(route, options.salt_g, options.brine_ml)
+  truck = Truck.new(route, options.salt_g, options.brine_ml, options.tolerance_percent)
 
   _serving = serving.begin()
   socket = net.listen_udp(host, options.port) catch e { return io.report(2, "gritter: {e}") }

@@ -37,7 +37,7 @@ fn status() -> Status { json.decode<Status>(send("status")) }
 test "an order is answered with the state of the trip" {
   with_server(() => {
     expect send("ann 1 drive 36 100\n")
-      == `{"type":"done","caller":"ann","number":1,"status":{"route_m":1000,`
+      == `{"type":"done","caller":"ann","number":1,"status":{"route_m":1000,"tolerance_percent":0,`
         + `"pass":1,"position_m":100,"driven_m":100,"treated_m":87,"undertreated_m":13,"skipped_m":0,`
         + `"kmh":36,"belt_g_per_s":1400,"spinner_rpm":844,"blocked_percent":0,"burst_left_m":0,`
         + `"salt_loaded_g":200000,"salt_spread_g":13090,"salt_left_g":186910,`
@@ -197,6 +197,31 @@ test "a load that's out of range is refused at the start" {
   scenarios.run(main, autostart: false, files: [("route.json", valley_and_pass)], () => {
     ended = run_command(arguments.replace(amount, each("-1", "1000000001")))
     expect ended.exit_code == 2 and ended.stderr.contains(flag)
+  })
+}
+
+test "a tolerance that's given at the start holds for the trip, and is in every status" {
+  (percent, treated_m) = each((0, 87), (10, 88), (20, 89))
+  settings = "{arguments} --tolerance-percent {percent}"
+  scenarios.run(
+    main,
+    settings: settings.words().list(),
+    files: [("route.json", valley_and_pass)],
+    () => {
+      expect status().tolerance_percent == percent
+      for i, action in ["drive 36 100", "back 50", "refill 1 1"] {
+        :done(done) = json.decode<Reply>(send("ann {i + 1} {action}")) else panic("it wasn't done")
+        expect (done.status.tolerance_percent, done.status.treated_m) == (percent, treated_m)
+      }
+    },
+  )
+}
+
+test "a tolerance that isn't a whole number from 0 to 20 is refused at the start" {
+  percent = each("21", "-1", "2.5", "ten", "10%", "")
+  scenarios.run(main, autostart: false, files: [("route.json", valley_and_pass)], () => {
+    ended = run_command("{arguments} --tolerance-percent {percent}")
+    expect ended.exit_code == 2 and ended.stderr.contains("--tolerance-percent")
   })
 }
 

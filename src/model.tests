@@ -13,6 +13,7 @@ type Length = Int where 1 <= it <= 40
 type Kmh = Int where 1 <= it <= 200
 type Percent = Int where 0 <= it <= 100
 type Spot = Int where 0 <= it <= 300
+type Allowance = Int where 0 <= it <= 20
 type Supply = Int where 0 <= it <= 40_000
 
 table Road | width_cm: Int | g_per_m2: Int {
@@ -50,6 +51,7 @@ data Model {
   places: List<Place>,
   salt_g: Int,
   brine_ml: Int,
+  tolerance: Int,
   pass: Int = 1,
   at: Int = 0,
   kmh: Int = 0,
@@ -118,13 +120,14 @@ fn Model.drive_meter(edit self, kmh: Int, setting: Int) {
 fn Model.spread(edit self, road: Road, kmh: Int) {
   salt_g = min(@feed * 3_600 / (kmh * 1_000) * (100 - @blocked) / 100, @salt_g)
   brine_ml = min(salt_g.ceil_div(3), @brine_ml)
-  is_short = salt_g * 100 < road.width_cm * road.g_per_m2
+  is_short = road.need_g() - salt_g > road.need_g() * @tolerance / 100
+  is_too_fast = road.need_g() * kmh * 1_000 > 4_000 * 3_600
   faults: List<(Bool, Cause)> = [
-    (@salt_g < road.need_g(), :hopper_empty),
-    (is_short and @blocked > 0, :blocked),
-    (road.need_g() * kmh * 1_000 > 4_000 * 3_600, :too_fast_for_belt),
+    (not is_short and road.width_cm > 1_400 - 4 * kmh, :too_fast_for_spinner),
+    ((is_short or is_too_fast) and @salt_g < road.need_g(), :hopper_empty),
+    ((is_short or is_too_fast) and @blocked > 0, :blocked),
+    (is_too_fast, :too_fast_for_belt),
     (is_short, :belt_lagging),
-    (road.width_cm > 1_400 - 4 * kmh, :too_fast_for_spinner),
   ]
   cause = faults.first_where(fault => fault.0).map(fault => fault.1)
   verdict: Verdict = if salt_g == 0 {
@@ -208,6 +211,7 @@ fn Model.status(self) -> Status {
   brine_needed_ml = doses.sum(grams => grams.ceil_div(3))
   Status {
     route_m: @places.size,
+    tolerance_percent: @tolerance,
     pass: @pass,
     position_m: @at,
     driven_m: marks.size,
@@ -342,8 +346,14 @@ fn all_gaps(edit server: Dispatcher) -> List<Gap> {
 }
 
 // Returns the model as the steps leave it.
-fn compare(plan: [(Road, Length)], steps: [Step], salt_g: Int, brine_ml: Int) -> Model {
-  var stretches = List<Stretch>(), model = Model { places: [], salt_g, brine_ml }
+fn compare(
+  plan: [(Road, Length)],
+  steps: [Step],
+  salt_g: Int,
+  brine_ml: Int,
+  tolerance: Int = 0,
+) -> Model {
+  var stretches = List<Stretch>(), model = Model { places: [], salt_g, brine_ml, tolerance }
   for (road, length_m) in plan {
     number = stretches.size + 1
     (width_cm, salt_g_per_m2) = (road.width_cm, road.g_per_m2)
@@ -351,7 +361,7 @@ fn compare(plan: [(Road, Length)], steps: [Step], salt_g: Int, brine_ml: Int) ->
     model.places.grow_by(length_m, Place { road, stretch: number })
   }
 
-  var server = Dispatcher.new(Truck.new(Route.new(stretches), salt_g, brine_ml))
+  var server = Dispatcher.new(Truck.new(Route.new(stretches), salt_g, brine_ml, tolerance))
   var sent = List<Order>()
   for step in steps {
     order = match step {
@@ -382,8 +392,9 @@ test "the server agrees with a plain spreader, whoever calls and whatever is rep
   steps: List<Step>,
   salt_g: Supply,
   brine_ml: Supply,
+  tolerance: Allowance,
 ) {
-  _ = compare([(Road.trunk, Length(40))] + plan, steps, salt_g, brine_ml)
+  _ = compare([(Road.trunk, Length(40))] + plan, steps, salt_g, brine_ml, each(0, tolerance))
 }
 
 // Generated trips are seldom long enough to fill a page.
@@ -412,7 +423,7 @@ test "they agree on a long night, with several pages and every cause and state" 
   expect State.all.all(state => model.stretches().any(report => report.state == state))
 }
 
-fn compare_night_of_passes(edit rng: random.Rng) -> Model {
+fn compare_night_of_passes(edit rng: random.Rng, tolerance: Int) -> Model {
   plan = List.filled_by(30, _ => (Road.all[rng.below(4)], Length(1 + rng.below(20))))
   steps = List.filled_by(160, _ => {
     action: Action = match rng.below(14) {
@@ -431,16 +442,23 @@ fn compare_night_of_passes(edit rng: random.Rng) -> Model {
     }
   })
 
-  compare(plan, steps, 12_000, 3_000)
+  compare(plan, steps, 12_000, 3_000, tolerance)
 }
 
 // Generated trips seldom go back more than once or twice.
 test "they agree on nights of ten passes and several loads, where passes do better and worse" {
+  tolerance = each(0, 20)
   var rng = random.new(1)
-  models = List.filled_by(5, _ => compare_night_of_passes(edit rng))
+  models = List.filled_by(5, _ => compare_night_of_passes(edit rng, tolerance))
   expect models.all(model => model.pass == 10 and model.status().salt_loaded_g > 12_000)
 
   places = models.flat_map(model => copy model.places)
   expect places.any(place => place.marks.size > 1 and place.is_treated())
   expect places.any(place => place.best() != place.marks.last())
+
+  is_any_tolerated = places.any(place => {
+    place.marks.any(mark => mark.verdict == :treated and mark.salt_g < place.road.need_g())
+  })
+
+  expect is_any_tolerated == (tolerance > 0)
 }

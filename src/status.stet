@@ -5,6 +5,7 @@ import ./truck { Truck, had_brine, had_salt }
 
 pub data Status is Json {
   route_m: Int,
+  tolerance_percent: Int,
   pass: Int,
   position_m: Int,
   driven_m: Int,
@@ -40,6 +41,7 @@ pub fn Status.of(truck: Truck) -> Status {
   claim result.brine_loaded_ml == truck.brine_loaded_ml
   claim result.brine_left_ml == truck.brine_left_ml
 
+  claim result.tolerance_percent == truck.tolerance
   claim result.pass == truck.pass and result.position_m == truck.position
   claim result.kmh == (truck.kmh else 0)
   claim result.salt_needed_g == still_needed(truck, supposed_kmh(truck)).salt_g
@@ -62,6 +64,7 @@ pub fn Status.of(truck: Truck) -> Status {
   tally = truck.record.tally
   Status {
     route_m: truck.route.length_m,
+    tolerance_percent: truck.tolerance,
     pass: truck.pass,
     position_m: truck.position,
     driven_m: truck.record.driven_m(),
