@@ -1,4 +1,4 @@
-// Whole trips with refills and several passes, as one caller sees them.
+// Whole trips with refills, several passes and tolerances, as one caller sees them.
 import json
 import ./coverage { Gaps, StretchReport, Stretches }
 import ./dispatcher { Dispatcher, Refused, Reply }
@@ -7,7 +7,7 @@ import ./record { Cause, Verdict }
 import ./route { Route, Stretch }
 import ./samples { road }
 import ./status { Status }
-import ./truck { Load, Truck }
+import ./truck { Load, Tolerance, Truck }
 
 const lane = road(100, 600, 10)
 const hill = road(100, 1_000, 40)
@@ -17,6 +17,10 @@ type Trip { server: Dispatcher, orders_done: Int = 0 }
 
 fn Trip.new(stretches: [Stretch], salt_g: Load, brine_ml: Load) -> Trip {
   Trip { server: Dispatcher.new(Truck.new(Route.new(stretches), salt_g, brine_ml)) }
+}
+
+fn Trip.tolerating(stretch: Stretch, tolerance: Tolerance) -> Trip {
+  Trip { server: Dispatcher.new(Truck.new(Route.new([stretch]), 100_000, 50_000, tolerance)) }
 }
 
 fn Trip.ask(edit self, line: Str) -> Text {
@@ -156,4 +160,80 @@ test "a second load finishes the sample route" {
   expect trip.after("refill 1200000 0").salt_will_last
   expect trip.after("drive 34 8200")
     is Status { treated_m: 19_995, skipped_m: 0, salt_left_g: 80_621, .. }
+}
+
+test "a meter that's treated within the tolerance is in no gap, and a later pass leaves it alone" {
+  var trip = Trip.tolerating(lane, 20)
+  expect trip.after("drive 36 100")
+    is Status { salt_spread_g: 5_850, tolerance_percent: 20, treated_m: 96, .. }
+  expect trip.gaps() == [(0, 4, :undertreated, :belt_lagging)]
+  expect trip.after("back 0").salt_needed_g == 240
+
+  _ = trip.after("drive 5 100")
+  expect trip.stretches() is [StretchReport { state: :treated, salt_g: 6_090, .. }]
+  expect trip.ask("meter 4")
+    == `{"type":"meter","meter":4,"passes":[{"pass":1,"kmh":36,"salt_g":50,"verdict":"treated"}]}`
+}
+
+test "with no tolerance given, a meter needs its full weight" {
+  var trip = Trip.new([lane], 100_000, 50_000)
+  expect trip.after("drive 36 100") is Status { salt_spread_g: 5_850, tolerance_percent: 0, .. }
+  expect trip.gaps() == [(0, 5, :undertreated, :belt_lagging)]
+}
+
+test "a tolerance forgives a small rise in speed, and changes neither the salt nor max_kmh" {
+  trunk = road(100, 730, 20)
+  var tolerant = Trip.tolerating(trunk, 10), strict = Trip.tolerating(trunk, 0)
+  expect tolerant.after("drive 43 50, drive 47 50").salt_spread_g == 13_120
+  expect tolerant.passes(50) == [(1, 139)]
+  expect tolerant.gaps() == [(0, 18, :undertreated, :belt_lagging)]
+  expect tolerant.stretches()[0].max_kmh == 98
+
+  expect strict.after("drive 43 50, drive 47 50").salt_spread_g == 13_120
+  expect strict.gaps()
+    == [(0, 21, :undertreated, :belt_lagging), (50, 52, :undertreated, :belt_lagging)]
+}
+
+test "at 10%, 54 g of 60 g is enough, and the forecast still asks for the full weight" {
+  var trip = Trip.tolerating(lane, 10)
+  expect trip.after("block 10, drive 5 10, block 11, drive 5 10")
+    is Status { treated_m: 10, salt_needed_g: 4_800, .. }
+  expect trip.passes(0) == [(1, 54)] and trip.passes(10) == [(1, 53)]
+  expect trip.gaps() == [(10, 20, :undertreated, :blocked)]
+}
+
+// 21 g is over nine tenths of this road's 23.31 g, but not of its 24 whole grams.
+test "the tolerance is taken from the whole grams that a meter needs" {
+  var trip = Trip.tolerating(road(100, 333, 7), 10)
+  expect trip.after("block 8, drive 5 10, block 12, drive 5 10").treated_m == 10
+  expect trip.passes(0) == [(1, 22)] and trip.passes(10) == [(1, 21)]
+  expect trip.gaps() == [(10, 20, :undertreated, :blocked)]
+}
+
+test "there's no tolerance on width" {
+  (tolerance, cause) = each((10, Cause.too_fast_for_spinner), (0, Cause.blocked))
+  var trip = Trip.tolerating(road(100, 1_300, 1), tolerance)
+  _ = trip.after("block 5, drive 30 10")
+  for meter in 0..10 { expect trip.passes(meter) == [(1, 12)] }
+  expect trip.gaps() == [(0, 10, :undertreated, cause)]
+}
+
+test "in a burst, the tolerance is taken from the route's weight" {
+  var trip = Trip.tolerating(lane, 10)
+  expect trip.after("burst 10, block 55, drive 5 10").treated_m == 10
+  for meter in 0..10 { expect trip.passes(meter) == [(1, 54)] }
+}
+
+test "a stretch that's driven too fast for the belt isn't treated, though it got enough salt" {
+  var trip = Trip.tolerating(road(100, 1_000, 40), 20)
+  expect trip.after("drive 37 100").treated_m == 0
+  expect trip.passes(99) == [(1, 389)]
+  expect trip.gaps() == [(0, 100, :undertreated, :too_fast_for_belt)]
+  expect trip.stretches() is [StretchReport { state: :undertreated, max_kmh: 36, .. }]
+}
+
+test "salt that's short of the tolerance on each pass doesn't add up to enough" {
+  var trip = Trip.tolerating(lane, 10)
+  expect trip.after("block 11, drive 5 10, back 0, drive 5 10").treated_m == 0
+  expect trip.passes(0) == [(1, 53), (2, 53)]
 }
