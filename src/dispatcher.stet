@@ -8,10 +8,12 @@ import ./forecast { is_forecast_kept }
 import ./history { History }
 import ./machine { Speed }
 import ./request { Action, Caller, Order, OrderNumber }
+import ./route { Route }
 import ./status { Status }
 import ./truck {
-  Refusal, Truck, can_go_back, can_refill, has_begun_burst, has_driven, has_gone_back, has_refilled,
-  has_set_blockage, has_stopped, is_same_trip,
+  Load, Refusal, Tolerance, Truck, can_go_back, can_refill, has_begun_burst, has_driven,
+  has_gone_back, has_refilled, has_set_blockage, has_stopped, flow_of, has_kept_to_flow,
+  is_same_trip,
 }
 
 // A caller is never forgotten, since a late copy of its first order would then be carried out
@@ -181,7 +183,9 @@ spec fn is_possible(action: Action, truck: Truck) -> Bool {
 spec fn is_carried_out(action: Action, earlier: Truck, later: Truck) -> Bool {
   match action {
     :drive(kmh, distance_m) => {
-      has_driven(earlier, later, kmh, distance_m) and is_forecast_kept(earlier, later, kmh)
+      has_driven(earlier, later, kmh, distance_m)
+        and is_forecast_kept(earlier, later, kmh)
+        and has_kept_to_flow(earlier, later, kmh, distance_m)
     }
     :stop => has_stopped(earlier, later)
     :burst(distance_m) => has_begun_burst(earlier, later, distance_m)

@@ -1,4 +1,6 @@
 // The truck on its route. Every change to the trip goes through this module.
+part proofs/truck
+
 import ./control
 import ./forecast { is_forecast_kept }
 import ./machine { Blockage, Dose, Feed, Rpm, Speed, is_too_fast_for_belt, max_feed }
@@ -36,6 +38,7 @@ pub type Truck {
   pub readonly brine_added_at: ProofOnly<Size> = proof_only(0),
 }
   claim @position <= @record.meters.size <= @route.length_m
+  claim @pass > 1 or @position == @record.meters.size
   claim every meter in @record.log { meter.is_before(@pass, @position) }
   claim @record.log.size <= (@pass - 1) * max_route_m + @position
 
@@ -132,6 +135,7 @@ pub fn Truck.drive(edit self, kmh: Speed, distance_m: Distance) fails Refusal {
   claim fails == (distance_m > (old self).left_m())
   claim if fails { identical(self, old self) }
   claim if succeeds { has_driven(old self, self, kmh, distance_m) }
+  claim if succeeds { has_kept_to_flow(old self, self, kmh, distance_m) }
   claim is_forecast_kept(old self, self, kmh)
 
   if distance_m > @left_m() { fail :past_end }
@@ -145,6 +149,7 @@ pub fn Truck.drive(edit self, kmh: Speed, distance_m: Distance) fails Refusal {
     }
 
     invariant is_forecast_kept(start, self, kmh)
+    invariant has_kept_to_flow(start, self, kmh, driven_m)
 
     @drive_meter(kmh)
   }
@@ -206,6 +211,7 @@ spec fn is_same_load(earlier: Truck, later: Truck) -> Bool {
 fn Truck.drive_meter(edit self, kmh: Speed) {
   require @left_m() > 0
   claim has_driven(old self, self, kmh, 1)
+  claim if @pass == 1 { flow_of(self) == after_meter(flow_of(old self), @route, kmh) }
   claim is_forecast_kept(old self, self, kmh)
 
   // A meter is judged by the weight and the width in its record, so those mustn't be more than the

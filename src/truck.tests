@@ -1,5 +1,5 @@
 import ./record { Tally }
-import ./samples { Lane, SafeSpeed, road }
+import ./samples { Lane, LaneLength, SafeSpeed, road }
 
 fn truck_on(
   stretches: [Stretch],
@@ -288,4 +288,29 @@ test "a meter without enough blames a hopper that holds less than its full weigh
   var truck = truck_on([road(1)], salt_g: 139, tolerance: 10)
   truck.drive(36, 1)
   expect truck.causes() == [:hopper_empty]
+}
+
+test "a first pass spreads the same whatever the tolerance, which only ever treats more" (
+  lanes: List<Lane>,
+  drives: List<(Speed, LaneLength, Blockage?)>,
+  salt_g: u16,
+  brine_ml: u16,
+  tolerance: Tolerance,
+) {
+  stretches = [road(60)] + lanes.map(lane => lane.stretch())
+  [strict, tolerant] = [0, tolerance].map(percent => {
+    var truck = truck_on(stretches, salt_g, brine_ml, percent)
+    for (kmh, meters, blockage) in drives {
+      truck.set_blockage(blockage else 0)
+      if meters <= truck.left_m() { truck.drive(kmh, meters) }
+    }
+
+    truck.record
+  }) else panic("there are two trucks")
+
+  expect tolerant.log.size == strict.log.size
+  for at, meter in strict.log {
+    expect Meter { ..tolerant.log[at], cause: meter.cause } == meter
+    expect tolerant.is_treated(at) or not strict.is_treated(at)
+  }
 }

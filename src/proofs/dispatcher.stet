@@ -73,3 +73,36 @@ fn is_unforeseen(datagram: [u8], kmh: Speed) -> Bool {
     :stop | :set_blockage(_) | :refill(_, _) => false
   }
 }
+
+// Two trucks that differ only in their tolerance, and are given the same orders, put the same salt
+// and brine on each meter until they go back.
+pub fn is_first_pass_the_same(
+  route: Route,
+  salt_g: Load,
+  brine_ml: Load,
+  tolerances: (Tolerance, Tolerance),
+  actions: [Action],
+) -> ProofOnly<Bool> {
+  claim result
+
+  var one = Truck.new(route, salt_g, brine_ml, tolerances.0)
+  var other = Truck.new(route, salt_g, brine_ml, tolerances.1)
+  for action in actions {
+    invariant is_in_step(one, other)
+
+    if action is :back(meter) and meter < one.position { break }
+    carry_out(edit one, action) catch _ {}
+    carry_out(edit other, action) catch _ {}
+  }
+
+  proof_only(flow_of(one) == flow_of(other))
+}
+
+spec fn is_in_step(one: Truck, other: Truck) -> Bool {
+  flow_of(one) == flow_of(other)
+    and (one.pass, other.pass) == (1, 1)
+    and one.route == other.route
+    and one.kmh == other.kmh
+    and one.salt_loaded_g == other.salt_loaded_g
+    and one.brine_loaded_ml == other.brine_loaded_ml
+}
