@@ -48,15 +48,17 @@ def check_trip():
     assert ask("guide 10 back 0")["reason"] == "too_many_passes"
 
 
-def run(stretches):
+def run(stretches, tolerance):
     stretch = {"name": "A470", "length_m": ROUTE_M // stretches, "width_cm": 730}
     with open("route.json", "w") as file:
         json.dump([{**stretch, "salt_g_per_m2": [5, 8][i % 2]} for i in range(stretches)], file)
 
     options = f"--port {PORT} --route route.json --salt-g {LOAD} --brine-ml {LOAD}".split()
+    options += ["--tolerance-percent", str(tolerance)]
     server = subprocess.Popen([os.environ["PROGRAM"], *options], stdout=subprocess.PIPE)
     try:
         assert server.stdout.readline() == b"ready\n"
+        assert ask("status")["tolerance_percent"] == tolerance
         check_trip()
         server.terminate()
         assert server.wait(10) == 0
@@ -65,5 +67,6 @@ def run(stretches):
 
 
 # Driving is slowest with the most stretches, and a page is slowest when it has the whole route.
-run(10_000)
-run(1)
+run(10_000, tolerance=0)
+run(10_000, tolerance=20)
+run(1, tolerance=0)
