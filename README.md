@@ -21,6 +21,16 @@ The last reply, spaced out here, shows the belt getting going, and then the firs
       {"from_m":0,"to_m":11,"stretch":1,"name":"Brecon depot to Tarell","verdict":"undertreated","cause":"belt_lagging"},
       {"from_m":6600,"to_m":6800,"stretch":3,"name":"A470 Storey Arms","verdict":"undertreated","cause":"too_fast_for_belt"}]}
 
+### Allowing a tolerance
+
+No driver holds one speed, and each small rise leaves a few meters slightly short. To keep those out of the gaps, start the server with `--tolerance-percent N`, a whole number from 0 to 20. It's 0 if it's left out, and any other value makes the server exit with 2.
+
+    tmp/main --port 7400 --route routes/storey-arms.json --salt-g 5000000 --brine-ml 1500000 --tolerance-percent 10
+
+For the whole trip, a meter then has **enough salt** if one pass gave it at least (100 − N)% of the whole grams that it needs. At 10%, that's 54 g of 60 g, or 22 g of 24 g. A meter that's treated this way is like any other: it's in no gap, and a later pass leaves it alone. Its `salt_g` shows what really fell.
+
+There's no tolerance on width, or on driving too fast for the belt, so keep to each stretch's `max_kmh`. That, the belt and the forecast for an untreated meter all go by the full weight.
+
 ## The protocol
 
 A request is one line in one datagram, and its reply is one line of JSON. An order is `CALLER NUMBER ACTION`. Each caller picks a name that begins with an ASCII letter, and numbers its orders 1, 2, 3 and so on. Wait for each reply before you send the next order. If none comes, send the same order again: it gets its first reply, and isn't carried out twice.
@@ -38,7 +48,7 @@ An order's reply has the `type` `done`, with a `status`, or `refused`, with the 
 
 | Query | What it returns |
 |-|-|
-| `status` | The truck's `pass` and `position_m`; the meters driven, treated, undertreated and skipped; the machine's settings; the salt and the brine that were loaded, have been used, are left and are still needed; and `salt_will_last` and `brine_will_last` |
+| `status` | The trip's `tolerance_percent`; the truck's `pass` and `position_m`; the meters driven, treated, undertreated and skipped; the machine's settings; the salt and the brine that were loaded, have been used, are left and are still needed; and `salt_will_last` and `brine_will_last` |
 | `stretches [FROM]` | Each stretch's totals, from that number on, and its `state`: `ahead`, `underway`, `treated`, `undertreated` or `skipped`. Its `max_kmh` is the highest speed at which the belt's limit gives its weight and the spinner its width, or 0 if there's none |
 | `gaps [METER]` | Each run of meters that wasn't treated, from `from_m` up to but not including `to_m`, with its `verdict` and its `cause`: `hopper_empty`, `blocked`, `too_fast_for_belt`, `belt_lagging` or `too_fast_for_spinner` |
 | `meter METER` | That meter's records, oldest first, as `passes`. Each has its `pass`, `kmh`, `salt_g`, `verdict` and, unless it was treated, `cause`. There are none for a meter that's unreached or beyond the route |
@@ -49,7 +59,7 @@ A page has up to 20 stretches or gaps. If there are more, ask again from its `ne
 
 ## The machine
 
-- A meter is **treated** if it got the full weight across the full width, **skipped** if it got no salt, and otherwise **undertreated**.
+- A meter is **treated** if it got enough salt across the full width and wasn't driven too fast for the belt, **skipped** if it got no salt, and otherwise **undertreated**. With no tolerance, enough is the full weight.
 - On a later pass, the belt and the spinner run as on the first, but the gate is shut over a meter that's already treated: nothing is used or recorded there, even in a burst. Any other meter is judged by that pass alone.
 - The belt carries up to 4,000 g/s, and takes 4 s to get there from rest or back. So a sharp rise in speed undertreats some meters, and sharp braking wastes salt. The controller speeds the belt up ahead of a heavier stretch.
 - The spinner throws up to 14 m, less 4 cm for each km/h.
@@ -62,7 +72,9 @@ A page has up to 20 stretches or gaps. If there are more, ask again from its `ne
 - A pass records each meter that it drives once, unless it's already treated. A treated meter is never recorded or salted again. No request changes what's been recorded, or makes a meter's verdict worse.
 - A meter's verdict is its best of any pass, and its cause comes from the latest pass with that verdict. The status's three counts go by those, and add up to the meters reached.
 - The salt spread plus the salt left equals the salt loaded, to the gram, over all refills and passes, in the truck and in every status. The same goes for brine.
-- No pass treats a meter that it drove too fast for the belt. A meter is treated exactly when one pass gave it the full weight and width, and a stretch exactly when all of its meters are.
+- No pass treats a meter that it drove too fast for the belt, whatever the tolerance. A meter is treated exactly when one pass that wasn't too fast gave it enough salt across its full width, and a stretch exactly when all of its meters are.
+- The tolerance never changes during a trip, and every status shows it. No tolerance treats a meter that got less than four fifths of its weight, or leaves one untreated that got its full weight and width.
+- Given the same route, load and orders, a first pass puts exactly the same salt and brine on each meter, whatever the tolerance.
 - As each meter is recorded, it's credited with no more salt than the lagging belt got through the chute, and no more width than the spinner threw. It gets the first cause that's true of it.
 - The pages of stretches list each one once, in order, with its own name, place, totals and state. Its salt counts every pass. A stretch is called skipped exactly when all of it was driven and none of it got salt. The belt's limit and the spinner can serve it at every speed up to its `max_kmh`, and at none above.
 - Each gap lies in the stretch that it names, and runs for just as long as the record has its verdict and cause there. The pages leave out no untreated meter.
@@ -73,12 +85,12 @@ A page has up to 20 stretches or gaps. If there are more, ask again from its `ne
 - Neither is said to last when there's less than the untreated road ahead of the truck asks for, or when it has run short since some was last added.
 - No datagram can make the server panic, and working out its reply always ends.
 
-The claims about orders and forecasts begin with the request as it was read, and end with the reply before it's written as JSON. A forecast holds from when its status was made, and the reply to a repeated order has the status from the first time. src/proofs/dispatcher.stet has the proofs, for any run of datagrams, that an order is done once and that the load lasts.
+The claims about orders and forecasts begin with the request as it was read, and end with the reply before it's written as JSON. A forecast holds from when its status was made, and the reply to a repeated order has the status from the first time. src/proofs/dispatcher.stet has the proofs, for any run of datagrams, that an order is done once and that the load lasts, and for any run of orders, that a first pass is the same.
 
 ## What's only tested
 
-- Reading requests, routes and options, writing replies, and passing datagrams between the socket and the dispatcher. That includes empty, broken and oversized datagrams, over real sockets.
-- Where the controller sets the belt and the spinner, and so just how much salt and brine each meter gets. That includes the doubling in a burst, and that they run as usual over treated meters. Also the settings and the route's length that a status shows, the reason that a refusal gives, and the machine's figures, such as the belt's limit, which the claims share with the code. Every reply to three callers, who repeat and misnumber their orders, is compared with a plain model's.
+- Reading requests, routes and options, handing the options to the truck, writing replies, and passing datagrams between the socket and the dispatcher. That includes empty, broken and oversized datagrams, over real sockets.
+- Where the controller sets the belt and the spinner, and so just how much salt and brine each meter gets. That includes the doubling in a burst, and that they run as usual over treated meters. Also the settings and the route's length that a status shows, the reason that a refusal gives, and the machine's figures, such as the belt's limit, which the claims share with the code. Every reply to three callers, who repeat and misnumber their orders, is compared with a plain model's, with a tolerance and without.
 - That a steady, safe speed treats everything once the belt has started.
 - That the forecast asks for no more than it should: at a steady, safe speed, it's exactly what goes on to be used, on a first pass or a second.
 - Many callers at once, and ten passes of the largest route, in which the slowest request takes about 0.2 s. Measured by hand, the server then holds about 190 MB.
