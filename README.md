@@ -69,23 +69,36 @@ A page has up to 20 stretches or gaps. If there are more, ask again from its `ne
 
 ## What's proved
 
+The record:
 - A pass records each meter that it drives once, unless it's already treated. A treated meter is never recorded or salted again. No request changes what's been recorded, or makes a meter's verdict worse.
-- A meter's verdict is its best of any pass, and its cause comes from the latest pass with that verdict. The status's three counts go by those, and add up to the meters reached.
 - The salt spread plus the salt left equals the salt loaded, to the gram, over all refills and passes, in the truck and in every status. The same goes for brine.
-- No pass treats a meter that it drove too fast for the belt, whatever the tolerance. A meter is treated exactly when one pass that wasn't too fast gave it enough salt across its full width, and a stretch exactly when all of its meters are.
-- The tolerance never changes during a trip, and every status shows it. No tolerance treats a meter that got less than four fifths of its weight, or leaves one untreated that got its full weight and width.
+- A meter is treated exactly when one pass gave it enough salt across its full width, and wasn't too fast for the belt. No tolerance excuses that speed. A stretch is treated exactly when all of its meters are.
+- A meter is credited with no more salt than the lagging belt got through the chute, and no more width than the spinner threw.
+- A meter that got enough salt over too little width is `too_fast_for_spinner`. Any other that a pass fails to treat gets the first that applies of `hopper_empty` (it held less than the meter's full weight), `blocked` (however slightly), `too_fast_for_belt` and `belt_lagging`.
+- A meter's verdict is its best of any pass, and its cause comes from the latest pass with that verdict. The status's treated, undertreated and skipped meters go by those, and add up to the meters reached.
+
+The tolerance:
+- It never changes during a trip, and every status shows it.
+- Whatever it is, a pass never treats a meter with less than four fifths of its weight, and always treats one that it gave the full weight and width.
 - Given the same route, load and orders, a first pass puts exactly the same salt and brine on each meter, whatever the tolerance.
-- As each meter is recorded, it's credited with no more salt than the lagging belt got through the chute, and no more width than the spinner threw. It gets the first cause that's true of it.
+
+The reports:
 - The pages of stretches list each one once, in order, with its own name, place, totals and state. Its salt counts every pass. A stretch is called skipped exactly when all of it was driven and none of it got salt. The belt's limit and the spinner can serve it at every speed up to its `max_kmh`, and at none above.
-- Each gap lies in the stretch that it names, and runs for just as long as the record has its verdict and cause there. The pages leave out no untreated meter.
+- From the meter that you ask for, the pages of gaps leave out no untreated meter that's been reached. Each gap lies in the stretch that it names, and runs on for just as long as its verdict and cause stay the same there.
 - A meter's history has all of its records and no others, oldest first.
-- An order does what it says. A drive moves the truck by its distance, and records its meters at the order's speed. A stop, a burst or a blockage changes just its own settings, and a refill adds just its amounts. Going back halts the truck at that meter, ends its burst and begins the next pass, and changes nothing else.
-- A caller's next order, counting from 1, is carried out if there's room for the caller and the truck can do it: a drive needs the road, a refill a standing truck and room in both totals, and going back a meter behind the truck and a pass to spare. No other datagram changes anything, so a copy of an order is never carried out again, whatever has arrived in between. A copy of the caller's latest order gets its first reply.
-- Told that the salt will last, a truck that goes on at that speed, with no new burst and without going back, never records `hopper_empty`, however it's stopped, blocked or refilled. Told that the brine will last, it wets all of its salt. For a truck that was standing, that speed is 40 km/h.
-- Neither is said to last when there's less than the untreated road ahead of the truck asks for, or when it has run short since some was last added.
+
+Orders:
+- A caller's next order, counting from 1, is carried out if there's room for the caller and the truck can do it: a drive needs the road, a refill a standing truck and room in both totals, and going back a meter behind the truck and a pass to spare. No other datagram changes anything.
+- An order that's been carried out is never carried out again, whatever has arrived in between. A copy of it gets the same reply, old status and all, until the caller's next order is carried out. A refusal isn't remembered, so a late copy of a refused order may still be carried out.
+- A drive moves the truck by its distance, and records its meters at the order's speed. A stop, a burst or a blockage changes just its own settings, and a refill adds just its amounts. Going back halts the truck at that meter, ends its burst and begins the next pass, and changes nothing else. How much salt a burst adds is only tested, and it adds none if the belt is already at its limit.
 - No datagram can make the server panic, and working out its reply always ends.
 
-The claims about orders and forecasts begin with the request as it was read, and end with the reply before it's written as JSON. A forecast holds from when its status was made, and the reply to a repeated order has the status from the first time. src/proofs/dispatcher.stet has the proofs, for any run of datagrams, that an order is done once and that the load lasts, and for any run of orders, that a first pass is the same.
+The forecast:
+- If a status says that the salt will last, a truck that goes on from there at that status's speed, with no new burst and without going back, never records `hopper_empty`, however it's stopped, blocked or refilled. If it says that the brine will last, that truck wets all of its salt. For a truck that was standing, the speed is 40 km/h.
+- Neither is said to last when there's less than the untreated road ahead of the truck asks for. Gaps behind the truck don't count.
+- The salt isn't said to last if a meter has been recorded as `hopper_empty` since some was last added, nor the brine if a meter has gone short of it since some was last added. A hopper whose last grams give a meter enough salt isn't recorded as empty.
+
+Apart from the rule that no datagram causes a panic or a hang, these begin with a request as it was read, and end with its reply before that's written as JSON. The proofs that cover a whole run of requests are in src/proofs/dispatcher.stet.
 
 ## What's only tested
 
