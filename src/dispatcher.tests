@@ -30,6 +30,46 @@ test "a refused order leaves its number free" {
   expect server.answer("ann 1 drive 36 1000") is some(:done(_))
 }
 
+fn lane_dispatcher() -> Dispatcher {
+  Dispatcher.new(Truck.new(Route.new([road(100, 600, 10)]), 100_000, 50_000))
+}
+
+fn refusal(caller: Str, number: Int, reason: Reason, next_number: Int) -> Reply {
+  :refused(Refused { caller, number, reason, next_number })
+}
+
+test "a drive that was refused isn't carried out when a copy comes after the truck has gone back" {
+  var server = lane_dispatcher()
+  _ = server.answer("ann 1 drive 5 90")
+  first = server.answer("bob 1 drive 50 20") else panic("there was no reply")
+  _ = server.answer("ann 2 back 0")
+  again = server.answer("bob 1 drive 50 20")
+  expect server.truck.position == 0
+  expect again == first
+  expect json.encode(first)
+    == `{"type":"refused","caller":"bob","number":1,"reason":"past_end","next_number":2}`
+
+  expect server.answer("bob 1 drive 50 10") == refusal("bob", 1, :number_reused, 2)
+  expect server.answer("bob 2 drive 50 20") is some(:done(_))
+  expect server.answer("bob 1 drive 50 20") == refusal("bob", 1, :out_of_order, 3)
+  expect server.truck.position == 20
+}
+
+test "a refill that was refused adds nothing when a copy comes after the truck has stopped" {
+  var server = lane_dispatcher()
+  _ = server.answer("ann 1 drive 5 10")
+  first = server.answer("ann 2 refill 1000 0")
+  _ = server.answer("bob 1 stop")
+  again = server.answer("ann 2 refill 1000 0")
+  expect server.truck.salt_loaded_g == 100_000
+  expect first == refusal("ann", 2, :moving, 3) and again == first
+
+  expect server.answer("ann 4 stop") == refusal("ann", 4, :out_of_order, 3)
+  expect server.answer("ann 3 refill 1000 0") is some(:done(_))
+  expect server.truck.salt_loaded_g == 101_000
+  expect server.answer("ann 4 stop") is some(:done(_))
+}
+
 test "when there's no room for another caller, those who are known can go on" {
   var server = dispatcher()
   _ = server.answer("ann 1 drive 36 1000")
