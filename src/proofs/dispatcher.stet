@@ -28,6 +28,28 @@ pub fn is_done_once(
   proof_only(identical(server, before) and (again == first or again is some(:refused(_))))
 }
 
+// Once an order is refused, a copy of it is refused too and changes nothing, whatever has arrived
+// in between. Only an order that came before its turn may yet be carried out.
+pub fn is_refusal_final(
+  take dispatcher: Dispatcher,
+  datagram: [u8],
+  between: [List<u8>],
+) -> ProofOnly<Bool> {
+  claim result
+
+  var server = dispatcher
+  parsed = request.parse(datagram) catch _ { return proof_only(true) }
+  some(:order(order)) = parsed else return proof_only(true)
+  if order.number > server.next_number(order.caller) { return proof_only(true) }
+  if server.answer(datagram) is not some(:refused(_)) { return proof_only(true) }
+
+  for other in between { _ = server.answer(other) }
+
+  spec before = server
+  again = server.answer(datagram)
+  proof_only(identical(server, before) and again is some(:refused(_)))
+}
+
 // Told that the salt will last, a truck that goes on at that speed, with no new burst and without
 // going back, finds its hopper empty on no meter from its last refill of salt on, however it's
 // stopped, blocked or refilled. Told that the brine will, it wets all the salt from its last refill
