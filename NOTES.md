@@ -8,7 +8,7 @@
 2. Over all refills and passes, the salt spread plus the salt remaining equals the salt loaded, to the gram. So does the brine, to the milliliter.
 3. A pass never treats a meter that it drove too fast for the belt, whatever the tolerance.
 4. A meter is called treated only if one pass gave it enough salt across the full width, at a speed that the belt could serve, and a stretch only if all of its meters are. With a tolerance of N%, enough is at least (100 − N)% of the whole grams that it needs. Salt from different passes never adds up to a treatment.
-5. An order is carried out once, however often the network delivers it, and one that's refused changes nothing.
+5. An order is carried out once, however often the network delivers it. One that's refused changes nothing on the truck, and one that the truck has refused is never carried out, however late a copy comes.
 6. No status says that the salt will last if, when it's made, the untreated road from the truck to the route's end needs more than the hopper holds, or the salt has run short since some was last added. Told that it will, a truck that goes on at that speed, with no new burst and without going back, never runs short. The same goes for brine.
 7. No datagram can bring the server down and lose the record.
 8. A first pass spreads exactly the same salt and brine, whatever the tolerance.
@@ -23,7 +23,6 @@
 - The belt takes each meter's whole change of speed at the start of that meter.
 - A drive that would pass the end of the route is refused whole. A burst that would just ends there.
 - A truck that has driven to the end of the route is still `moving`, until it stops or goes back.
-- A refused order doesn't use up its number, so one that came early is carried out if a copy of it arrives in its turn.
 - Only a caller's latest order gets its reply again, with the status from the first time. An older one is `out_of_order`.
 - Bursts don't add up: the one that ends later stands. A meter in a burst is judged by the route's weight, not the doubled one.
 - Salt that a blockage holds back stays in the hopper, and the belt isn't sped up to make up for it.
@@ -35,4 +34,4 @@
 - A stretch that the machine can't treat at any speed is accepted, and recorded as undertreated.
 - A datagram gets no reply if it's over 512 bytes, isn't UTF-8, or doesn't begin with an ASCII letter.
 - A route has at most 1,000 km and 10,000 stretches. A stretch has at most 50 m of width, 1,000 g/m² and 120 bytes of name. A load is at most 1,000,000,000 g or ml. The server exits with 2 at the start if any of these is broken.
-- A trip has at most 100,000 callers, whose names have at most 64 bytes.
+- A trip has at most 100,000 callers, whose names have at most 64 bytes. A caller counts once it has used up a number, even on an order that the truck refused.

@@ -44,7 +44,10 @@ A request is one line in one datagram, and its reply is one line of JSON. An ord
 | `refill SALT_G BRINE_ML` | Adds to the load of a truck that's standing. A trip can load up to 1,000,000,000 of each in all |
 | `back METER` | Halts the truck, ends any burst, and begins the next pass at the start of a meter that's behind it. A trip has up to 10 passes |
 
-An order's reply has the `type` `done`, with a `status`, or `refused`, with the caller's `next_number` and a `reason`: `out_of_order`, `number_reused`, `too_many_callers`, `past_end` for a drive, `moving` or `too_much` for a refill, or `not_behind` or `too_many_passes` for going back. A line that can't be read gets `invalid`, with a `message`.
+An order's reply has the `type` `done`, with a `status`, or `refused`, with the caller's `next_number` and a `reason`. A line that can't be read gets `invalid`, with a `message`.
+
+- The truck refuses a drive as `past_end`, a refill as `moving` or `too_much`, and going back as `not_behind` or `too_many_passes`. That's final, and uses up the order's number. A copy gets the same refusal while it's the caller's latest order, and `out_of_order` afterwards. To try again, use `next_number`.
+- `out_of_order`, `number_reused` and `too_many_callers` use up no number. So an order that came early, and was refused as `out_of_order`, can still be carried out if a copy of it arrives in its turn.
 
 | Query | What it returns |
 |-|-|
@@ -88,8 +91,9 @@ The reports:
 - A meter's history has all of its records and no others, oldest first.
 
 Orders:
-- A caller's next order, counting from 1, is carried out if there's room for the caller and the truck can do it: a drive needs the road, a refill a standing truck and room in both totals, and going back a meter behind the truck and a pass to spare. No other datagram changes anything.
-- An order that's been carried out is never carried out again, whatever has arrived in between. A copy of it gets the same reply, old status and all, until the caller's next order is carried out. A refusal isn't remembered, so a late copy of a refused order may still be carried out.
+- A caller's next order, counting from 1, is carried out if there's room for the caller and the truck can do it: a drive needs the road, a refill a standing truck and room in both totals, and going back a meter behind the truck and a pass to spare. If the truck can't, the order is refused, and only uses up its number. No other datagram changes anything.
+- An order that's been carried out is never carried out again, whatever has arrived in between. A refused order is never carried out later, unless it came before its turn.
+- A copy of an order that used up its number gets the same reply, old status and all, until the caller uses up the next.
 - A drive moves the truck by its distance, and records its meters at the order's speed. A stop, a burst or a blockage changes just its own settings, and a refill adds just its amounts. Going back halts the truck at that meter, ends its burst and begins the next pass, and changes nothing else. How much salt a burst adds is only tested, and it adds none if the belt is already at its limit.
 - No datagram can make the server panic, and working out its reply always ends.
 

@@ -53,8 +53,11 @@ pub data Done { caller: Text, number: Int, status: Status }
 pub data Refused { caller: Text, number: Int, reason: Reason, next_number: Int }
 pub data Problem { message: Text }
 
-// A caller's latest order, and the status just after it.
-data Receipt { number: OrderNumber, action: Action, status: Status }
+// What came of an order in its turn: the status just after it, or why the truck refused it.
+type Outcome = done(Status) | refused(Refusal)
+
+// A caller's latest order.
+data Receipt { number: OrderNumber, action: Action, outcome: Outcome }
 
 pub type Dispatcher { pub readonly truck: Truck, receipts: Map<Text, Receipt> = Map() }
   claim @receipts.size <= max_callers
@@ -70,11 +73,11 @@ pub fn Dispatcher.new(take truck: Truck) -> Dispatcher {
 pub fn Dispatcher.answer(edit self, datagram: [u8]) -> Reply? {
   claim terminates
   claim is_same_trip(old @truck, @truck)
-  claim if result is not some(:done(_)) { identical(self, old self) }
+  claim if result is not some(:done(_)) { identical(@truck, old @truck) }
   claim if request.parse(datagram) returns some(:order(order)) {
     result is some(reply) and is_obeyed(order, reply, old self, self)
   } else {
-    result is not some(:done(_))
+    identical(self, old self) and result is not some(:done(_))
   }
 
   // Each query, and each order that's carried out, is answered from the truck as it is now.
@@ -109,14 +112,15 @@ fn Dispatcher.next_number(self, caller: Str) -> Int {
   if @receipts.get(caller) is some(receipt) { receipt.number + 1 } else { 1 }
 }
 
-// A caller's next order is carried out, and that uses up its number for good. No other order
-// changes anything: a repeat of the latest gets the reply that it got before, and the rest are
-// refused.
+// A caller's next order is carried out if the truck can do it, and refused if not. Either way, that
+// uses up its number for good. No other order changes anything: a repeat of the latest gets the
+// reply that it got before, and the rest are refused.
 spec fn is_obeyed(order: Order, reply: Reply, earlier: Dispatcher, later: Dispatcher) -> Bool {
-  if is_due(order, earlier) {
-    is_carried_out(order.action, earlier.truck, later.truck)
+  if is_in_turn(order, earlier) {
+    is_settled(order.action, reply, earlier.truck, later.truck)
       and is_latest(order, later)
       and later.next_number(order.caller) == order.number + 1
+      and later.receipts.size >= earlier.receipts.size
       and is_acknowledged(order, reply, later)
       and every other: Text {
         other == order.caller or later.receipts.get(other) == earlier.receipts.get(other)
@@ -131,11 +135,22 @@ spec fn is_obeyed(order: Order, reply: Reply, earlier: Dispatcher, later: Dispat
   }
 }
 
-// Whether this is a caller's next order, the truck can do it, and there's room for the caller.
-spec fn is_due(order: Order, dispatcher: Dispatcher) -> Bool {
+// Whether this is a caller's next order, and there's room for the caller.
+spec fn is_in_turn(order: Order, dispatcher: Dispatcher) -> Bool {
   order.number == dispatcher.next_number(order.caller)
-    and is_possible(order.action, dispatcher.truck)
     and (order.number > 1 or dispatcher.receipts.size < max_callers)
+}
+
+spec fn is_due(order: Order, dispatcher: Dispatcher) -> Bool {
+  is_in_turn(order, dispatcher) and is_possible(order.action, dispatcher.truck)
+}
+
+spec fn is_settled(action: Action, reply: Reply, earlier: Truck, later: Truck) -> Bool {
+  if is_possible(action, earlier) {
+    reply is :done(_) and is_carried_out(action, earlier, later)
+  } else {
+    reply is :refused(_) and identical(later, earlier)
+  }
 }
 
 spec fn is_latest(order: Order, dispatcher: Dispatcher) -> Bool {
@@ -145,8 +160,15 @@ spec fn is_latest(order: Order, dispatcher: Dispatcher) -> Bool {
 }
 
 spec fn is_acknowledged(order: Order, reply: Reply, dispatcher: Dispatcher) -> Bool {
-  dispatcher.receipts.get(order.caller) is some(receipt)
-    and reply == :done(Done { caller: order.caller, number: order.number, status: receipt.status })
+  receipt = dispatcher.receipts.get(order.caller) else return false
+  (caller, number) = (order.caller, order.number)
+  match receipt.outcome {
+    :done(status) => reply == :done(Done { caller, number, status })
+    :refused(refusal) => {
+      reason = reason_for(refusal)
+      reply == :refused(Refused { caller, number, reason, next_number: number + 1 })
+    }
+  }
 }
 
 fn Dispatcher.obey(edit self, order: Order) -> Reply {
@@ -156,7 +178,7 @@ fn Dispatcher.obey(edit self, order: Order) -> Reply {
 
   if @receipts.get(order.caller) is some(receipt) and receipt.number == order.number {
     if receipt.action != order.action { return @refuse(order, :number_reused) }
-    return done(order, receipt.status)
+    return @acknowledge(order, receipt.outcome)
   }
 
   if order.number != @next_number(order.caller) { return @refuse(order, :out_of_order) }
@@ -164,10 +186,14 @@ fn Dispatcher.obey(edit self, order: Order) -> Reply {
     return @refuse(order, :too_many_callers)
   }
 
-  carry_out(edit @truck, order.action) catch e { return @refuse(order, reason_for(e)) }
-  status = Status.of(@truck)
-  @receipts[order.caller] = Receipt { number: order.number, action: order.action, status }
-  done(order, status)
+  outcome = attempt(edit @truck, order.action)
+  @receipts[order.caller] = Receipt { number: order.number, action: order.action, outcome }
+  @acknowledge(order, outcome)
+}
+
+fn attempt(edit truck: Truck, action: Action) -> Outcome {
+  carry_out(edit truck, action) catch e { return :refused(e) }
+  :done(Status.of(truck))
 }
 
 spec fn is_possible(action: Action, truck: Truck) -> Bool {
@@ -211,8 +237,11 @@ fn carry_out(edit truck: Truck, action: Action) fails Refusal {
   }
 }
 
-fn done(order: Order, status: Status) -> Reply {
-  :done(Done { caller: order.caller, number: order.number, status })
+fn Dispatcher.acknowledge(self, order: Order, outcome: Outcome) -> Reply {
+  match outcome {
+    :done(status) => :done(Done { caller: order.caller, number: order.number, status })
+    :refused(refusal) => @refuse(order, reason_for(refusal))
+  }
 }
 
 fn Dispatcher.refuse(self, order: Order, reason: Reason) -> Reply {

@@ -5,6 +5,14 @@ fn dispatcher() -> Dispatcher {
   Dispatcher.new(Truck.new(Route.new([road(1_000)]), 500_000, 0))
 }
 
+fn lane_dispatcher() -> Dispatcher {
+  Dispatcher.new(Truck.new(Route.new([road(100, 600, 10)]), 100_000, 50_000))
+}
+
+fn refusal(caller: Str, number: Int, reason: Reason, next_number: Int) -> Reply {
+  :refused(Refused { caller, number, reason, next_number })
+}
+
 test "a repeated order gets its first reply, and isn't carried out again" {
   var server = dispatcher()
   first = server.answer("ann 1 drive 36 100")
@@ -24,18 +32,11 @@ test "an order that comes late, early or changed is refused, and told the next n
   expect server.truck.record.driven_m() == 20
 }
 
-test "a refused order leaves its number free" {
+test "an order that came early uses up no number, and is carried out in its turn" {
   var server = dispatcher()
-  expect server.answer("ann 1 drive 36 1001") is some(:refused(Refused { reason: :past_end, .. }))
-  expect server.answer("ann 1 drive 36 1000") is some(:done(_))
-}
-
-fn lane_dispatcher() -> Dispatcher {
-  Dispatcher.new(Truck.new(Route.new([road(100, 600, 10)]), 100_000, 50_000))
-}
-
-fn refusal(caller: Str, number: Int, reason: Reason, next_number: Int) -> Reply {
-  :refused(Refused { caller, number, reason, next_number })
+  expect server.answer("ann 2 drive 36 10") == refusal("ann", 2, :out_of_order, 1)
+  expect server.answer("ann 1 stop") is some(:done(_))
+  expect server.answer("ann 2 drive 36 10") is some(:done(_))
 }
 
 test "a drive that was refused isn't carried out when a copy comes after the truck has gone back" {
@@ -76,7 +77,9 @@ test "when there's no room for another caller, those who are known can go on" {
   receipt = copy server.receipts.get("ann") else panic("ann's order was carried out")
   for i in 2..max_callers { server.receipts["caller{i}"] = receipt }
 
-  expect server.answer("bob 1 stop") is some(:done(_))
-  expect server.answer("cai 1 stop") is some(:refused(Refused { reason: :too_many_callers, .. }))
-  expect server.answer("ann 2 stop") is some(:done(_))
+  // The last caller counts whether the truck does its order or refuses it.
+  (action, is_done) = each(("stop", true), ("drive 36 1", false))
+  expect (server.answer("bob 1 {action}") is some(:done(_))) == is_done
+  expect server.answer("cai 1 stop") == refusal("cai", 1, :too_many_callers, 1)
+  expect server.answer("{each("ann", "bob")} 2 stop") is some(:done(_))
 }

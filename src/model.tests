@@ -61,7 +61,7 @@ data Model {
   burst_m: Int = 0,
   since_salt: List<Mark> = [],  // what has happened since salt was last added
   since_brine: List<Mark> = [],
-  log: List<(Order, Reply)> = [],  // every order that was carried out
+  log: List<(Order, Reply)> = [],  // every order that used up its number
 }
 
 fn Road.need_g(self) -> Int { (@width_cm * @g_per_m2).ceil_div(100) }
@@ -166,22 +166,33 @@ fn Model.obey(edit self, order: Order) -> Reply {
   }
 
   if order.number != @next_number(order.caller) { return @refusal(order, :out_of_order) }
-  match order.action {
-    :drive(_, meters) if meters > @left_m() => return @refusal(order, :past_end)
+  (caller, number) = (order.caller.name, order.number)
+  reply: Reply = if @attempt(order.action) is some(reason) {
+    :refused(Refused { caller, number, reason, next_number: number + 1 })
+  } else {
+    :done(Done { caller, number, status: @status() })
+  }
+
+  @log.push((order, reply))
+  reply
+}
+
+// Returns why the truck can't do it, or none if it has.
+fn Model.attempt(edit self, action: Action) -> Reason? {
+  match action {
+    :drive(_, meters) if meters > @left_m() => return :past_end
     :drive(kmh, meters) => @drive(kmh, meters)
     :stop => self = Model { ..self, kmh: 0, feed: 0, rpm: 0 }
     :burst(meters) => @burst_m = max(@burst_m, min(meters, @left_m()))
     :block(percent) => @blocked = percent
-    :refill(_, _) if @kmh > 0 => return @refusal(order, :moving)
+    :refill(_, _) if @kmh > 0 => return :moving
     :refill(salt_g, brine_ml) => @refill(salt_g, brine_ml)
-    :back(meter) if meter >= @at => return @refusal(order, :not_behind)
-    :back(_) if @pass == 10 => return @refusal(order, :too_many_passes)
+    :back(meter) if meter >= @at => return :not_behind
+    :back(_) if @pass == 10 => return :too_many_passes
     :back(at) => self = Model { ..self, pass: @pass + 1, at, kmh: 0, feed: 0, rpm: 0, burst_m: 0 }
   }
 
-  reply = Reply.done(Done { caller: order.caller.name, number: order.number, status: @status() })
-  @log.push((order, reply))
-  reply
+  none
 }
 
 fn Model.refusal(self, order: Order, reason: Reason) -> Reply {

@@ -13,7 +13,7 @@ const lane = road(100, 600, 10)
 const hill = road(100, 1_000, 40)
 const sample_route: [u8] = embed "../routes/storey-arms.json"
 
-type Trip { server: Dispatcher, orders_done: Int = 0 }
+type Trip { server: Dispatcher, next_number: Int = 1 }
 
 fn Trip.new(stretches: [Stretch], salt_g: Load, brine_ml: Load) -> Trip {
   Trip { server: Dispatcher.new(Truck.new(Route.new(stretches), salt_g, brine_ml)) }
@@ -28,8 +28,8 @@ fn Trip.ask(edit self, line: Str) -> Text {
 }
 
 fn Trip.order(edit self, action: Str) -> Reply {
-  reply = json.decode<Reply>(@ask("ann {@orders_done + 1} {action}"))
-  if reply is :done(_) { @orders_done += 1 }
+  reply = json.decode<Reply>(@ask("ann {@next_number} {action}"))
+  if reply is not :invalid(_) { @next_number += 1 }
   reply
 }
 
@@ -87,7 +87,7 @@ test "a truck that ran out is refilled once, goes back, and carries on into new 
 
   refilled = trip.after("refill 4000 0")
   expect refilled is Status { salt_will_last: true, salt_loaded_g: 6_850, .. }
-  expect json.decode<Reply>(trip.ask("ann 4 refill 4000 0")) is :done(_)
+  expect json.decode<Reply>(trip.ask("ann 5 refill 4000 0")) is :done(_)
   expect trip.status() == refilled
 
   expect trip.after("back 40").salt_needed_g == 3_000

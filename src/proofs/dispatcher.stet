@@ -43,11 +43,26 @@ pub fn is_refusal_final(
   if order.number > server.next_number(order.caller) { return proof_only(true) }
   if server.answer(datagram) is not some(:refused(_)) { return proof_only(true) }
 
-  for other in between { _ = server.answer(other) }
+  for other in between {
+    invariant is_ruled_out(order, server)
+
+    _ = server.answer(other)
+  }
 
   spec before = server
   again = server.answer(datagram)
   proof_only(identical(server, before) and again is some(:refused(_)))
+}
+
+// Whether an order's number has been used, and not to carry it out, or there's no room for its
+// caller.
+spec fn is_ruled_out(order: Order, dispatcher: Dispatcher) -> Bool {
+  receipt =
+    dispatcher.receipts.get(order.caller) else return dispatcher.receipts.size >= max_callers
+
+  order.number < receipt.number
+    or (order.number == receipt.number
+      and (order.action != receipt.action or receipt.outcome is :refused(_)))
 }
 
 // Told that the salt will last, a truck that goes on at that speed, with no new burst and without
