@@ -237,3 +237,31 @@ test "salt that's short of the tolerance on each pass doesn't add up to enough" 
   expect trip.after("block 11, drive 5 10, back 0, drive 5 10").treated_m == 0
   expect trip.passes(0) == [(1, 53), (2, 53)]
 }
+
+test "a forecast shows at the depot that a load for 40 km/h won't last at 80 km/h" {
+  stretches = List.filled_by(200, i => road(100, 730, if i % 2 == 0 { 10 } else { 20 }))
+  var trip = Trip.new(stretches, 2_247_312, 1_000_000)
+  expect trip.status() is Status { salt_needed_g: 2_247_312, salt_will_last: true, .. }
+  expect trip.ask("forecast 80")
+    == `{"type":"forecast","kmh":80,"salt_needed_g":2440939,"brine_needed_ml":821192,`
+      + `"salt_will_last":false,"brine_will_last":true}`
+
+  usual = trip.ask("forecast 40")
+  expect usual.contains(`"salt_needed_g":2247312,`) and usual.contains(`"salt_will_last":true`)
+
+  _ = trip.after("refill 193627 0")
+  expect trip.ask("forecast 80").contains(`"salt_will_last":true,"brine_will_last":true`)
+  expect trip.after("drive 80 20000") is Status { skipped_m: 0, salt_left_g: 1_296, .. }
+}
+
+test "a forecast needs a speed and changes nothing, and a caller can have its name" {
+  var trip = Trip.new([lane], 100_000, 50_000)
+  before = trip.status()
+  for line in ["forecast", "forecast 0", "forecast 201", "forecast fast"] {
+    expect json.decode<Reply>(trip.ask(line)) is :invalid(_)
+  }
+
+  expect trip.ask("forecast 5").contains(`"salt_needed_g":6000,"brine_needed_ml":2000,`)
+  expect trip.status() == before
+  expect json.decode<Reply>(trip.ask("forecast 1 stop")) is :done(_)
+}
