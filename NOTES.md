@@ -9,7 +9,7 @@
 3. A pass never treats a meter that it drove too fast for the belt, whatever the tolerance.
 4. A meter is called treated only if one pass gave it enough salt across the full width, at a speed that the belt could serve, and a stretch only if all of its meters are. With a tolerance of N%, enough is at least (100 − N)% of the whole grams that it needs. Salt from different passes never adds up to a treatment.
 5. An order is carried out once, however often the network delivers it. One that's refused changes nothing on the truck, and one that the truck has refused is never carried out, however late a copy comes.
-6. No status says that the salt will last if, when it's made, the untreated road from the truck to the route's end needs more than the hopper holds, or the salt has run short since some was last added. Told that it will, a truck that goes on at that speed, with no new burst and without going back, never runs short. The same goes for brine.
+6. No status or forecast says that the salt will last if, when it's made, the untreated road from the truck to the route's end needs more than the hopper holds, or the salt has run short since some was last added. Told by either that it will, a truck that goes on at that speed, with no new burst and without going back, never runs short. The same goes for brine.
 7. No datagram can bring the server down and lose the record.
 8. A first pass spreads exactly the same salt and brine, whatever the tolerance.
 

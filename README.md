@@ -21,6 +21,12 @@ The last reply, spaced out here, shows the belt getting going, and then the firs
       {"from_m":0,"to_m":11,"stretch":1,"name":"Brecon depot to Tarell","verdict":"undertreated","cause":"belt_lagging"},
       {"from_m":6600,"to_m":6800,"stretch":3,"name":"A470 Storey Arms","verdict":"undertreated","cause":"too_fast_for_belt"}]}
 
+### Loading for a speed
+
+**A forecast holds only for its own steady speed.** The belt lags, so another speed, or a change of speed, can use more. The status of a standing truck supposes 40 km/h, so before you leave, ask about the speed that you mean to drive at:
+
+    ask forecast 36
+
 ### Allowing a tolerance
 
 No driver holds one speed, and each small rise leaves a few meters slightly short. To keep those out of the gaps, start the server with `--tolerance-percent N`, a whole number from 0 to 20. It's 0 if it's left out, and any other value makes the server exit with 2.
@@ -52,6 +58,7 @@ An order's reply has the `type` `done`, with a `status`, or `refused`, with the 
 | Query | What it returns |
 |-|-|
 | `status` | The trip's `tolerance_percent`; the truck's `pass` and `position_m`; the meters driven, treated, undertreated and skipped; the machine's settings; the salt and the brine that were loaded, have been used, are left and are still needed; and `salt_will_last` and `brine_will_last` |
+| `forecast KMH` | The `kmh`, `salt_needed_g`, `brine_needed_ml`, `salt_will_last` and `brine_will_last` that a status would give if the truck went on from here at that speed, from 1 to 200, with its belt as it is now |
 | `stretches [FROM]` | Each stretch's totals, from that number on, and its `state`: `ahead`, `underway`, `treated`, `undertreated` or `skipped`. Its `max_kmh` is the highest speed at which the belt's limit gives its weight and the spinner its width, or 0 if there's none |
 | `gaps [METER]` | Each run of meters that wasn't treated, from `from_m` up to but not including `to_m`, with its `verdict` and its `cause`: `hopper_empty`, `blocked`, `too_fast_for_belt`, `belt_lagging` or `too_fast_for_spinner` |
 | `meter METER` | That meter's records, oldest first, as `passes`. Each has its `pass`, `kmh`, `salt_g`, `verdict` and, unless it was treated, `cause`. There are none for a meter that's unreached or beyond the route |
@@ -67,7 +74,7 @@ A page has up to 20 stretches or gaps. If there are more, ask again from its `ne
 - The belt carries up to 4,000 g/s, and takes 4 s to get there from rest or back. So a sharp rise in speed undertreats some meters, and sharp braking wastes salt. The controller speeds the belt up ahead of a heavier stretch.
 - The spinner throws up to 14 m, less 4 cm for each km/h.
 - Each 3 g of salt is wetted with 1 ml of brine, rounded up on each meter.
-- The forecast runs from the truck to the route's end, and counts nothing for a meter that's already treated. It supposes that the truck keeps its speed, or 40 km/h if it's standing, with a clear chute and no new burst. A meter where the belt would fall short counts for all that it needs.
+- The forecast runs from the truck to the route's end, and counts nothing for a meter that's already treated. It supposes a steady speed, a clear chute and no new burst. In a status, that's the truck's speed, or 40 km/h if it's standing. A meter where the belt would fall short counts for all that it needs.
 - Once a meter has been recorded as `hopper_empty`, `salt_will_last` stays false until a refill adds some salt. Once a meter's salt has gone short of brine, so does `brine_will_last`, until a refill adds some brine. Going back doesn't clear either. So at the end of the route, they say whether the latest load did last.
 
 ## What's proved
@@ -98,7 +105,7 @@ Orders:
 - No datagram can make the server panic, and working out its reply always ends.
 
 The forecast:
-- If a status says that the salt will last, a truck that goes on from there at that status's speed, with no new burst and without going back, never records `hopper_empty`, however it's stopped, blocked or refilled. If it says that the brine will last, that truck wets all of its salt. For a truck that was standing, the speed is 40 km/h.
+- If a status or a `forecast` says that the salt will last, a truck that goes on from there at that reply's speed, with no new burst and without going back, never records `hopper_empty`, however it's stopped, blocked or refilled. If it says that the brine will last, that truck wets all of its salt. For the status of a standing truck, the speed is 40 km/h.
 - Neither is said to last when there's less than the untreated road ahead of the truck asks for. Gaps behind the truck don't count.
 - The salt isn't said to last if a meter has been recorded as `hopper_empty` since some was last added, nor the brine if a meter has gone short of it since some was last added. A hopper whose last grams give a meter enough salt isn't recorded as empty.
 

@@ -1,21 +1,15 @@
 // A driver who goes by the server's replies comes to no harm, on any road.
 import json
 import ./dispatcher { Dispatcher }
+import ./forecast { Forecast }
 import ./machine { Blockage, Speed }
 import ./route { Route }
 import ./samples { Lane, LaneLength, road }
-import ./truck { Load, Tolerance, Truck }
+import ./truck { Tolerance, Truck }
 
 fn ask(truck: Truck, query: Str) -> Text {
   var server = Dispatcher.new(truck)
   json.encode(server.answer(query) else panic("there was no reply"))
-}
-
-data Advice is json.Json {
-  salt_needed_g: Load,
-  brine_needed_ml: Load,
-  salt_will_last: Bool,
-  brine_will_last: Bool,
 }
 
 type Step = drive(LaneLength) | stop | block(Blockage) | burst(LaneLength) | back
@@ -43,13 +37,13 @@ test "the load that a forecast asks for lasts at its speed, whatever the truck w
   route = Route.new([road(60)] + lanes.map(lane => lane.stretch()) + [road(5, 1_300, 40)])
   var ample = Truck.new(route, 1_000_000_000, 1_000_000_000, tolerance)
   ample.take_steps(earlier, earlier_kmh)
-  needs = json.decode<Advice>(ask(ample, "forecast {kmh}"))
+  needs = json.decode<Forecast>(ask(ample, "forecast {kmh}"))
   (salt_g, brine_ml) = (ample.record.salt_g, ample.record.brine_ml)
 
   var truck =
     Truck.new(route, salt_g + needs.salt_needed_g, brine_ml + needs.brine_needed_ml, tolerance)
   truck.take_steps(earlier, earlier_kmh)
-  told = json.decode<Advice>(ask(truck, "forecast {kmh}"))
+  told = json.decode<Forecast>(ask(truck, "forecast {kmh}"))
   expect told.salt_will_last and told.brine_will_last
 
   truck.take_steps(later.filter(step => step is not :burst(_) | :back), kmh)

@@ -4,7 +4,7 @@ part proofs/dispatcher
 
 import json { Json }
 import ./coverage { Gaps, Stretches }
-import ./forecast { is_forecast_kept }
+import ./forecast { Forecast, is_forecast_kept }
 import ./history { History }
 import ./machine { Speed }
 import ./request { Action, Caller, Order, OrderNumber }
@@ -25,6 +25,7 @@ pub type Reply =
   | refused(Refused)
   | invalid(Problem)
   | status(Status)
+  | forecast(Forecast)
   | stretches(Stretches)
   | gaps(Gaps)
   | meter(History)
@@ -86,6 +87,10 @@ pub fn Dispatcher.answer(edit self, datagram: [u8]) -> Reply? {
   }
 
   claim if request.parse(datagram) returns some(:status) { result == :status(Status.of(@truck)) }
+  claim if request.parse(datagram) returns some(:forecast(kmh)) {
+    result == :forecast(Forecast.of(@truck, kmh))
+  }
+
   claim if request.parse(datagram) returns some(:stretches(from)) {
     result == :stretches(coverage.stretches(@truck, from))
   }
@@ -102,6 +107,7 @@ pub fn Dispatcher.answer(edit self, datagram: [u8]) -> Reply? {
   match try parsed {
     :order(order) => @obey(order)
     :status => :status(Status.of(@truck))
+    :forecast(kmh) => :forecast(Forecast.of(@truck, kmh))
     :stretches(from) => :stretches(coverage.stretches(@truck, from))
     :gaps(from) => :gaps(coverage.gaps(@truck, from))
     :meter(at) => :meter(History.of(@truck.record, at))

@@ -3,28 +3,63 @@
 // heavier stretch and after it.
 part proofs/forecast
 
+import json { Json }
 import ./control
 import ./machine { Feed, Speed }
 import ./record { Record }
 import ./route { Position, Route }
 import ./truck { Truck, had_brine, had_salt, logged_between }
 
-// A truck that's standing is expected to go on at this speed.
+// A status expects a truck that's standing to go on at this speed.
 const usual_kmh: Speed = 40
 
 pub fn supposed_kmh(truck: Truck) -> Speed { truck.kmh else usual_kmh }
 
-pub data Needs { salt_g: Int, brine_ml: Int }
+// Whether the load will finish the route, if the truck goes on from here at this speed.
+pub data Forecast is Json {
+  kmh: Int,
+  salt_needed_g: Int,
+  brine_needed_ml: Int,
+  salt_will_last: Bool,
+  brine_will_last: Bool,
+}
 
-// Supposes that the truck keeps its speed, with a clear chute and no new burst. A meter where the
+pub fn Forecast.of(truck: Truck, kmh: Speed) -> Forecast {
+  claim result.kmh == kmh
+  claim result.salt_needed_g == still_needed(truck, kmh).salt_g
+  claim result.brine_needed_ml == still_needed(truck, kmh).brine_ml
+
+  // A load will last if there's enough for the road ahead, and there has been since its refill.
+  claim result.salt_will_last
+    == (has_enough_salt(truck, kmh) and had_salt(truck.record.log[truck.salt_added_at..]))
+  claim result.brine_will_last
+    == (has_enough_brine(truck, kmh) and had_brine(truck.record.log[truck.brine_added_at..]))
+
+  // Whatever the trial run makes of it, the load isn't said to last if the road asks for more.
+  spec least_cg = least_salt_cg(truck.route, truck.record, truck.position)
+  claim if result.salt_will_last { 100 * truck.salt_left_g >= least_cg }
+  claim if result.brine_will_last { 3 * 100 * truck.brine_left_ml >= least_cg }
+
+  needs = needs_to_finish(truck, kmh)
+  Forecast {
+    kmh,
+    salt_needed_g: needs.salt_g,
+    brine_needed_ml: needs.brine_ml,
+    salt_will_last: truck.salt_left_g >= needs.salt_g and not truck.has_salt_run_short,
+    brine_will_last: truck.brine_left_ml >= needs.brine_ml and not truck.has_brine_run_short,
+  }
+}
+
+data Needs { salt_g: Int, brine_ml: Int }
+
+// Supposes that the truck keeps this speed, with a clear chute and no new burst. A meter where the
 // belt would fall short counts for all that it needs, so driving too fast can't flatter the load.
 // One that's already treated counts for nothing, though the belt runs on over it.
-pub fn needs_to_finish(truck: Truck) -> Needs {
+fn needs_to_finish(truck: Truck, kmh: Speed) -> Needs {
   claim 100 * result.salt_g >= least_salt_cg(truck.route, truck.record, truck.position)
-  claim result.salt_g == still_needed(truck, supposed_kmh(truck)).salt_g
-  claim result.brine_ml == still_needed(truck, supposed_kmh(truck)).brine_ml
+  claim result.salt_g == still_needed(truck, kmh).salt_g
+  claim result.brine_ml == still_needed(truck, kmh).brine_ml
 
-  kmh = supposed_kmh(truck)
   var feed: Feed = truck.feed, salt_g = 0, brine_ml = 0
   for index, leg in truck.route.legs {
     invariant is_partway(truck, kmh, first_meter_left(truck, index), feed, salt_g, brine_ml)

@@ -5,26 +5,29 @@ fn truck_on(stretches: [Stretch]) -> Truck {
   Truck.new(Route.new(stretches), 1_000_000_000, 1_000_000_000)
 }
 
+// What a status would say is needed.
+fn needs_of(truck: Truck) -> Needs { needs_to_finish(truck, supposed_kmh(truck)) }
+
 test "on an even road, each meter that's left needs the same" {
   var truck = truck_on([road(1_000)])
-  expect needs_to_finish(truck) == Needs { salt_g: 140_000, brine_ml: 47_000 }
+  expect needs_of(truck) == Needs { salt_g: 140_000, brine_ml: 47_000 }
   truck.drive(36, 900)
-  expect needs_to_finish(truck) == Needs { salt_g: 14_000, brine_ml: 4_700 }
+  expect needs_of(truck) == Needs { salt_g: 14_000, brine_ml: 4_700 }
   truck.drive(36, 100)
-  expect needs_to_finish(truck) == Needs { salt_g: 0, brine_ml: 0 }
+  expect needs_of(truck) == Needs { salt_g: 0, brine_ml: 0 }
 }
 
 test "neither a blockage nor driving too fast makes the road seem to need less" {
   var truck = truck_on([road(1_000)])
   truck.set_blockage(each(0, 100))
   truck.drive(each(36, 200), 900)
-  expect needs_to_finish(truck).salt_g == 14_000
+  expect needs_of(truck).salt_g == 14_000
 }
 
 test "salt that's spread ahead of a heavier stretch and after it is counted" {
   var truck = truck_on([road(200), road(100, 900, 20), road(100)])
   truck.drive(36, 100)
-  expect needs_to_finish(truck).salt_g == 200 * 140 + 100 * 180 + 2 * (10 + 20 + 30)
+  expect needs_of(truck).salt_g == 200 * 140 + 100 * 180 + 2 * (10 + 20 + 30)
 }
 
 test "the forecast is exactly what a truck at a steady, safe speed goes on to use" (
@@ -36,7 +39,7 @@ test "the forecast is exactly what a truck at a steady, safe speed goes on to us
   truck.drive(kmh, 59)
   if burst_m is some(distance_m) { truck.burst(distance_m) }
 
-  needs = needs_to_finish(truck)
+  needs = needs_of(truck)
   before = copy truck.record
   truck.drive(kmh, truck.left_m())
   expect truck.record.salt_g - before.salt_g == needs.salt_g
@@ -55,7 +58,7 @@ test "a load with nothing to spare lasts at any speed, through stops and blockag
 ) {
   route = Route.new([road(60)] + lanes.map(lane => lane.stretch()) + [road(5, 1_300, 40)])
   ample = set_off(Truck.new(route, 1_000_000_000, 1_000_000_000), start_kmh, kmh, burst_m)
-  needs = needs_to_finish(ample)
+  needs = needs_of(ample)
   salt_g = ample.record.salt_g + needs.salt_g
   brine_ml = ample.record.brine_ml + needs.brine_ml
 
@@ -85,7 +88,7 @@ fn set_off(take truck: Truck, start_kmh: Speed, kmh: Speed, burst_m: LaneLength)
 
 test "a truck that's standing is expected to go on at 40 km/h" {
   var truck = truck_on([road(100), road(100, 900, 20)])
-  standing = needs_to_finish(truck)
+  standing = needs_of(truck)
   truck.drive(40, 200)
   expect standing.salt_g == truck.record.meters.sum(meter => max(Int(meter.salt_g), 140))
 }
@@ -99,7 +102,7 @@ test "after going back, only the untreated meters ahead of the truck are counted
 
   truck.go_back(15)
   truck.drive(9, 1)
-  expect needs_to_finish(truck) == Needs { salt_g: (4 + 20 + 20) * 140, brine_ml: 44 * 47 }
+  expect needs_of(truck) == Needs { salt_g: (4 + 20 + 20) * 140, brine_ml: 44 * 47 }
 }
 
 test "on a second pass too, the forecast is exactly what a steady, safe speed goes on to use" (
@@ -118,9 +121,19 @@ test "on a second pass too, the forecast is exactly what a steady, safe speed go
   truck.drive(kmh, 59)
   if burst_m is some(distance_m) { truck.burst(distance_m) }
 
-  needs = needs_to_finish(truck)
+  needs = needs_of(truck)
   before = copy truck.record
   truck.drive(kmh, truck.left_m())
   expect truck.record.salt_g - before.salt_g == needs.salt_g
   expect truck.record.brine_ml - before.brine_ml == needs.brine_ml
+}
+
+test "a forecast for another speed starts from the belt as it is now" {
+  var truck = truck_on([road(200)])
+  truck.drive(72, 100)
+  told = Forecast.of(truck, 36)
+  before_g = truck.record.salt_g
+  truck.drive(36, 100)
+  expect told.salt_needed_g == truck.record.salt_g - before_g
+  expect told.salt_needed_g == 100 * 140 + 910  // The belt takes 13 m to slow down.
 }

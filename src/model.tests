@@ -3,6 +3,7 @@ import json
 import random
 import ./coverage { Gap, Gaps, State, StretchReport, Stretches }
 import ./dispatcher { Dispatcher, Done, Reason, Refused, Reply }
+import ./forecast { Forecast }
 import ./history { History, PassReport }
 import ./record { Cause, Verdict }
 import ./route { Route, Stretch }
@@ -202,13 +203,28 @@ fn Model.refusal(self, order: Order, reason: Reason) -> Reply {
 
 // The grams for each meter that's left to spread, found by sending a second truck on with plenty of
 // salt.
-fn Model.forecast(self) -> List<Int> {
+fn Model.doses(self, kmh: Int) -> List<Int> {
   var scout = Model { ..self, salt_g: 1_000_000_000, blocked: 0 }
-  scout.drive(if @kmh == 0 { 40 } else { @kmh }, @left_m())
+  scout.drive(kmh, @left_m())
   scout.places[@at..].filter_map(place => {
     mark = try place.marks.last_where(mark => mark.pass == @pass)
     max(mark.salt_g, place.road.need_g())
   })
+}
+
+fn Model.forecast(self, kmh: Int) -> Forecast {
+  doses = @doses(kmh)
+  salt_needed_g = doses.sum()
+  brine_needed_ml = doses.sum(grams => grams.ceil_div(3))
+  Forecast {
+    kmh,
+    salt_needed_g,
+    brine_needed_ml,
+    salt_will_last: salt_needed_g <= @salt_g
+      and @since_salt.all(mark => mark.cause != :hopper_empty),
+    brine_will_last: brine_needed_ml <= @brine_ml
+      and @since_brine.all(mark => mark.brine_ml == mark.salt_g.ceil_div(3)),
+  }
 }
 
 fn count_of(marks: [Mark], verdict: Verdict) -> Int { marks.count(mark => mark.verdict == verdict) }
@@ -217,9 +233,8 @@ fn Model.status(self) -> Status {
   marks = best_marks(@places)
   salt_spread_g = all_marks(@places).sum(mark => mark.salt_g)
   brine_sprayed_ml = all_marks(@places).sum(mark => mark.brine_ml)
-  doses = @forecast()
-  salt_needed_g = doses.sum()
-  brine_needed_ml = doses.sum(grams => grams.ceil_div(3))
+  Forecast { salt_needed_g, brine_needed_ml, salt_will_last, brine_will_last, .. } =
+    @forecast(if @kmh == 0 { 40 } else { @kmh })
   Status {
     route_m: @places.size,
     tolerance_percent: @tolerance,
@@ -242,10 +257,8 @@ fn Model.status(self) -> Status {
     brine_left_ml: @brine_ml,
     salt_needed_g,
     brine_needed_ml,
-    salt_will_last: salt_needed_g <= @salt_g
-      and @since_salt.all(mark => mark.cause != :hopper_empty),
-    brine_will_last: brine_needed_ml <= @brine_ml
-      and @since_brine.all(mark => mark.brine_ml == mark.salt_g.ceil_div(3)),
+    salt_will_last,
+    brine_will_last,
   }
 }
 
@@ -387,6 +400,9 @@ fn compare(
     sent.push(order)
     expect ask(edit server, order.line()) == json.encode(model.obey(order))
     expect json.decode<Status>(ask(edit server, "status")) == model.status()
+
+    kmh = 1 + sent.size * 37 % 200  // This comes to every speed in turn.
+    expect json.decode<Forecast>(ask(edit server, "forecast {kmh}")) == model.forecast(kmh)
   }
 
   expect all_stretches(edit server) == model.stretches()

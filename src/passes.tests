@@ -2,6 +2,7 @@
 import json
 import ./coverage { Gaps, StretchReport, Stretches }
 import ./dispatcher { Dispatcher, Refused, Reply }
+import ./forecast { Forecast }
 import ./history { History }
 import ./record { Cause, Verdict }
 import ./route { Route, Stretch }
@@ -45,6 +46,8 @@ fn Trip.after(edit self, actions: Str) -> Status {
 }
 
 fn Trip.status(edit self) -> Status { json.decode<Status>(@ask("status")) }
+
+fn Trip.forecast(edit self, kmh: Int) -> Forecast { json.decode<Forecast>(@ask("forecast {kmh}")) }
 
 fn Trip.stretches(edit self) -> List<StretchReport> {
   json.decode<Stretches>(@ask("stretches")).stretches
@@ -245,12 +248,10 @@ test "a forecast shows at the depot that a load for 40 km/h won't last at 80 km/
   expect trip.ask("forecast 80")
     == `{"type":"forecast","kmh":80,"salt_needed_g":2440939,"brine_needed_ml":821192,`
       + `"salt_will_last":false,"brine_will_last":true}`
-
-  usual = trip.ask("forecast 40")
-  expect usual.contains(`"salt_needed_g":2247312,`) and usual.contains(`"salt_will_last":true`)
+  expect trip.forecast(40) is Forecast { salt_needed_g: 2_247_312, salt_will_last: true, .. }
 
   _ = trip.after("refill 193627 0")
-  expect trip.ask("forecast 80").contains(`"salt_will_last":true,"brine_will_last":true`)
+  expect trip.forecast(80) is Forecast { salt_will_last: true, brine_will_last: true, .. }
   expect trip.after("drive 80 20000") is Status { skipped_m: 0, salt_left_g: 1_296, .. }
 }
 
@@ -261,7 +262,7 @@ test "a forecast needs a speed and changes nothing, and a caller can have its na
     expect json.decode<Reply>(trip.ask(line)) is :invalid(_)
   }
 
-  expect trip.ask("forecast 5").contains(`"salt_needed_g":6000,"brine_needed_ml":2000,`)
+  expect trip.forecast(5) is Forecast { salt_needed_g: 6_000, brine_needed_ml: 2_000, .. }
   expect trip.status() == before
   expect json.decode<Reply>(trip.ask("forecast 1 stop")) is :done(_)
 }

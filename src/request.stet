@@ -24,12 +24,13 @@ pub data Order { caller: Caller, number: OrderNumber, action: Action }
 pub type Request =
   | order(Order)
   | status
+  | forecast(Speed)
   | stretches(from: StretchNumber)
   | gaps(from: Position)
   | meter(Position)
 
 pub table Invalid | message: Str {
-  request         | "expected status, stretches [FROM], gaps [METER], meter METER, or CALLER NUMBER ACTION"
+  request         | "expected status, forecast KMH, stretches [FROM], gaps [METER], meter METER, or CALLER NUMBER ACTION"
   action          | "expected drive KMH METERS, stop, burst METERS, block PERCENT, clear, refill SALT_G BRINE_ML or back METER"
   caller          | "CALLER has to be 1 to 64 bytes"
   order_number    | "NUMBER has to be 1 to 1000000000000"
@@ -50,6 +51,7 @@ pub fn parse(datagram: [u8]) -> Request? fails Invalid {
   words = (try datagram.utf8()).words().list()
   match words {
     ["status"] => :status
+    ["forecast", kmh] => :forecast(parse_speed(kmh))
     ["stretches"] => :stretches(1)
     ["stretches", from] => :stretches(parse_stretch_number(from))
     ["gaps"] => :gaps(0)

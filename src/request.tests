@@ -5,6 +5,8 @@ fn action_of(line: Str) -> Action? {
 
 expect parse("status") == :status
 expect parse("status \r\n") == :status
+expect parse("forecast 1") == :forecast(1)
+expect parse("forecast 200") == :forecast(200)
 expect parse("stretches") == :stretches(1)
 expect parse("stretches 21") == :stretches(21)
 expect parse("gaps") == :gaps(0)
@@ -37,6 +39,7 @@ test "a number has to be whole and in range" {
   expect action_of("drive 1 {bad}") fails :distance
   expect action_of("burst {bad}") fails :distance
   expect action_of("drive 201 1") fails :speed
+  expect parse("forecast {bad}") fails :speed
   expect action_of("block 101") fails :blockage
   expect parse("stretches {bad}") fails :stretch_number
   expect parse("gaps 1000001") fails :position

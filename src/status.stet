@@ -1,6 +1,6 @@
 // The state of the trip, as callers see it.
 import json { Json }
-import ./forecast { least_salt_cg, still_needed, supposed_kmh }
+import ./forecast { Forecast, least_salt_cg, still_needed, supposed_kmh }
 import ./truck { Truck, had_brine, had_salt }
 
 pub data Status is Json {
@@ -60,7 +60,7 @@ pub fn Status.of(truck: Truck) -> Status {
   claim if result.salt_will_last { 100 * truck.salt_left_g >= least_cg }
   claim if result.brine_will_last { 3 * 100 * truck.brine_left_ml >= least_cg }
 
-  needs = forecast.needs_to_finish(truck)
+  outlook = Forecast.of(truck, supposed_kmh(truck))
   tally = truck.record.tally
   Status {
     route_m: truck.route.length_m,
@@ -82,9 +82,9 @@ pub fn Status.of(truck: Truck) -> Status {
     brine_loaded_ml: truck.brine_loaded_ml,
     brine_sprayed_ml: truck.record.brine_ml,
     brine_left_ml: truck.brine_left_ml,
-    salt_needed_g: needs.salt_g,
-    brine_needed_ml: needs.brine_ml,
-    salt_will_last: truck.salt_left_g >= needs.salt_g and not truck.has_salt_run_short,
-    brine_will_last: truck.brine_left_ml >= needs.brine_ml and not truck.has_brine_run_short,
+    salt_needed_g: outlook.salt_needed_g,
+    brine_needed_ml: outlook.brine_needed_ml,
+    salt_will_last: outlook.salt_will_last,
+    brine_will_last: outlook.brine_will_last,
   }
 }

@@ -25,6 +25,9 @@ def ask(line):
 
 
 def check_pass(number):
+    for kmh in [1, 200]:
+        assert ask(f"forecast {kmh}")["salt_needed_g"] >= 37 * ROUTE_M
+
     # At 200 km/h the spinner is too narrow for this road, so each pass records every meter.
     status = ask(f"driver {number} drive 200 {ROUTE_M}")["status"]
     assert (status["pass"], status["driven_m"], status["treated_m"]) == (number, ROUTE_M, 0)

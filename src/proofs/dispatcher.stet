@@ -68,13 +68,23 @@ spec fn is_ruled_out(order: Order, dispatcher: Dispatcher) -> Bool {
 // Told that the salt will last, a truck that goes on at that speed, with no new burst and without
 // going back, finds its hopper empty on no meter from its last refill of salt on, however it's
 // stopped, blocked or refilled. Told that the brine will, it wets all the salt from its last refill
-// of brine on.
-pub fn does_load_last(take dispatcher: Dispatcher, datagrams: [List<u8>]) -> ProofOnly<Bool> {
+// of brine on. It's told by a forecast for `asked_kmh`, or by a status if that's none.
+pub fn does_load_last(
+  take dispatcher: Dispatcher,
+  asked_kmh: Speed?,
+  datagrams: [List<u8>],
+) -> ProofOnly<Bool> {
   claim result
 
   var server = dispatcher
-  told = Status.of(server.truck)
-  kmh = Speed.of(told.kmh) else 40
+  (kmh, salt_will_last, brine_will_last) = if asked_kmh is some(asked) {
+    told = Forecast.of(server.truck, asked)
+    (asked, told.salt_will_last, told.brine_will_last)
+  } else {
+    told = Status.of(server.truck)
+    (Speed.of(told.kmh) else 40, told.salt_will_last, told.brine_will_last)
+  }
+
   spec start = server.truck
   for datagram in datagrams {
     invariant is_same_trip(start, server.truck) and is_forecast_kept(start, server.truck, kmh)
@@ -95,8 +105,8 @@ pub fn does_load_last(take dispatcher: Dispatcher, datagrams: [List<u8>]) -> Pro
 
   spec driven = server.truck.record.log
   proof_only(
-    (not told.salt_will_last or truck.had_salt(driven[start.salt_added_at..]))
-      and (not told.brine_will_last or truck.had_brine(driven[start.brine_added_at..]))
+    (not salt_will_last or truck.had_salt(driven[start.salt_added_at..]))
+      and (not brine_will_last or truck.had_brine(driven[start.brine_added_at..]))
   )
 }
 
