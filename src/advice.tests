@@ -3,7 +3,7 @@ import json
 import ./dispatcher { Dispatcher }
 import ./forecast { Forecast }
 import ./machine { Blockage, Speed }
-import ./route { Route }
+import ./route { Position, Route }
 import ./samples { Lane, LaneLength, road }
 import ./truck { Tolerance, Truck }
 
@@ -50,4 +50,45 @@ test "the load that a forecast asks for lasts at its speed, whatever the truck w
   truck.drive(kmh, truck.left_m())
   expect truck.record.log.all(meter => meter.cause != :hopper_empty)
   expect truck.record.log.all(meter => 3 * Int(meter.brine_ml) >= meter.salt_g)
+}
+
+type Rate = Int where 1 <= it <= 100
+type Reach = Int where 1 <= it <= 1_396
+
+// The lanes before the last stretch may be lighter or heavier than it, and are all skipped too.
+test "going back to where a gap says treats all of it, and a meter later wouldn't" (
+  lanes: List<Lane>,
+  last: (LaneLength, Reach, Rate),
+  inset_m: LaneLength,
+  asked_kmh: Speed,
+  tolerance: Tolerance,
+) {
+  stretch = road(last.0, last.1, last.2)
+  route = Route.new([road(250)] + lanes.map(lane => lane.stretch()) + [stretch])
+  var truck = Truck.new(route, 1_000_000_000, 0, tolerance)
+  truck.set_blockage(100)
+  truck.drive(50, route.length_m)
+  truck.set_blockage(0)
+
+  from_m = route.length_m - min(inset_m, stretch.length_m)
+  back_to_m = json.parse(ask(truck, "gaps {from_m}")).at("gaps").item(0).at("back_to_m").int()
+  max_kmh = machine.max_kmh(stretch)
+  expect 0 < back_to_m <= from_m
+
+  mended = driven_again(truck, back_to_m, each(max_kmh, min(asked_kmh, max_kmh)))
+  expect mended.record.meters[from_m..].all(meter => {
+    meter.verdict() is :treated and meter.salt_g >= stretch.need_g()
+  })
+
+  if back_to_m < from_m {
+    late = driven_again(truck, back_to_m + 1, max_kmh)
+    expect late.record.meters[from_m].salt_g < stretch.need_g()
+  }
+}
+
+fn driven_again(take truck: Truck, from_m: Position, kmh: Speed) -> Truck {
+  var again = truck
+  again.go_back(from_m)
+  again.drive(kmh, again.left_m())
+  again
 }
