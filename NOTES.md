@@ -12,6 +12,7 @@
 6. No status or forecast says that the salt will last if, when it's made, the untreated road from the truck to the route's end needs more than the hopper holds, or the salt has run short since some was last added. Told by either that it will, a truck that goes on at that speed, with no new burst and without going back, never runs short. The same goes for brine.
 7. No datagram can bring the server down and lose the record.
 8. A first pass spreads exactly the same salt and brine, whatever the tolerance.
+9. Going back to a `back_to_m` above 0, and driving steadily within that gap's `max_kmh`, with a clear chute and salt to spare, treats the whole gap.
 
 ## Other rules
 - The truck doesn't move with the clock. A caller gives a speed and a distance, so the same orders always give the same record.
@@ -22,6 +23,7 @@
 - The belt's, the spinner's and the brine pump's figures are made up, to suit a large gritter.
 - The belt takes each meter's whole change of speed at the start of that meter.
 - A drive that would pass the end of the route is refused whole. A burst that would just ends there.
+- A gap's `back_to_m` doesn't depend on where the truck is. If it isn't behind the truck, going back to it is refused like any other meter.
 - A truck that has driven to the end of the route is still `moving`, until it stops or goes back.
 - Only a caller's latest order gets its reply again, with the status from the first time. An older one is `out_of_order`.
 - Bursts don't add up: the one that ends later stands. A meter in a burst is judged by the route's weight, not the doubled one.

@@ -18,8 +18,22 @@ It prints `ready`, and listens on 127.0.0.1. A route is a JSON list of stretches
 The last reply, spaced out here, shows the belt getting going, and then the first 200 m of the pass, which were driven too fast:
 
     {"type":"gaps","from":0,"gaps":[
-      {"from_m":0,"to_m":11,"stretch":1,"name":"Brecon depot to Tarell","verdict":"undertreated","cause":"belt_lagging"},
-      {"from_m":6600,"to_m":6800,"stretch":3,"name":"A470 Storey Arms","verdict":"undertreated","cause":"too_fast_for_belt"}]}
+      {"from_m":0,"to_m":11,"back_to_m":0,"stretch":1,"name":"Brecon depot to Tarell","verdict":"undertreated","cause":"belt_lagging"},
+      {"from_m":6600,"to_m":6800,"back_to_m":6561,"stretch":3,"name":"A470 Storey Arms","verdict":"undertreated","cause":"too_fast_for_belt"}]}
+
+### Going back over a gap
+
+The belt starts from rest, so it needs a run-up. Go back to the gap's `back_to_m`, and drive to its `to_m` at a steady speed within its stretch's `max_kmh`, which `stretches` gives. With a clear chute and salt to spare, this treats the second gap above:
+
+    ask ann 3 back 6561
+    ask ann 4 drive 36 239
+
+Near the route's start there may be too little road for a run-up. `back_to_m` is then 0, and only a lower speed helps. This treats the first gap:
+
+    ask ann 5 back 0
+    ask ann 6 drive 5 11
+
+No pass can treat a stretch whose `max_kmh` is 0.
 
 ### Loading for a speed
 
@@ -60,7 +74,7 @@ An order's reply has the `type` `done`, with a `status`, or `refused`, with the 
 | `status` | The trip's `tolerance_percent`; the truck's `pass` and `position_m`; the meters driven, treated, undertreated and skipped; the machine's settings; the salt and the brine that were loaded, have been used, are left and are still needed; and `salt_will_last` and `brine_will_last` |
 | `forecast KMH` | The `kmh`, `salt_needed_g`, `brine_needed_ml`, `salt_will_last` and `brine_will_last` that a status would give if the truck went on from here at that speed, from 1 to 200, with its belt as it is now |
 | `stretches [FROM]` | Each stretch's totals, from that number on, and its `state`: `ahead`, `underway`, `treated`, `undertreated` or `skipped`. Its `max_kmh` is the highest speed at which the belt's limit gives its weight and the spinner its width, or 0 if there's none |
-| `gaps [METER]` | Each run of meters that wasn't treated, from `from_m` up to but not including `to_m`, with its `verdict` and its `cause`: `hopper_empty`, `blocked`, `too_fast_for_belt`, `belt_lagging` or `too_fast_for_spinner` |
+| `gaps [METER]` | Each run of meters that wasn't treated, from `from_m` up to but not including `to_m`, with its `verdict` and its `cause`: `hopper_empty`, `blocked`, `too_fast_for_belt`, `belt_lagging` or `too_fast_for_spinner`. Its `back_to_m` is the latest meter, up to `from_m`, from which a truck that sets off at the stretch's `max_kmh` has its belt fast enough to give `from_m` its full weight, whatever the tolerance. It's 0 if there's too little road for that, and `from_m` if `max_kmh` is 0 |
 | `meter METER` | That meter's records, oldest first, as `passes`. Each has its `pass`, `kmh`, `salt_g`, `verdict` and, unless it was treated, `cause`. There are none for a meter that's unreached or beyond the route |
 
 Coverage is for all the road that's been reached, wherever the truck is now. Each meter counts once, with its best verdict of any pass, and the cause from the latest pass with that verdict. Totals of salt and brine count every pass.

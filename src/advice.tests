@@ -1,5 +1,6 @@
 // A driver who goes by the server's replies comes to no harm, on any road.
 import json
+import ./coverage { Gaps }
 import ./dispatcher { Dispatcher }
 import ./forecast { Forecast }
 import ./machine { Blockage, Speed }
@@ -71,7 +72,7 @@ test "going back to where a gap says treats all of it, and a meter later wouldn'
   truck.set_blockage(0)
 
   from_m = route.length_m - min(inset_m, stretch.length_m)
-  back_to_m = json.parse(ask(truck, "gaps {from_m}")).at("gaps").item(0).at("back_to_m").int()
+  back_to_m = json.decode<Gaps>(ask(truck, "gaps {from_m}")).gaps[0].back_to_m
   max_kmh = machine.max_kmh(stretch)
   expect 0 < back_to_m <= from_m
 

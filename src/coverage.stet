@@ -127,6 +127,7 @@ fn state_of(driven: [Meter], length_m: Int) -> State {
 pub data Gap {
   from_m: Position,
   to_m: Position,
+  back_to_m: Position,  // where to begin a pass that's to treat it
   stretch: Int,
   name: Text,
   verdict: Verdict,
@@ -212,5 +213,6 @@ fn gap_from(truck: Truck, from_m: Position, cause: Cause) -> Gap {
     to_m += 1
   }
 
-  Gap { from_m, to_m, stretch: index + 1, name: leg.stretch.name, verdict, cause }
+  back_to_m = max(from_m - machine.run_up_m(leg.stretch), 0)
+  Gap { from_m, to_m, back_to_m, stretch: index + 1, name: leg.stretch.name, verdict, cause }
 }

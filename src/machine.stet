@@ -106,3 +106,10 @@ spec fn can_treat(stretch: Stretch, kmh: Speed) -> Bool {
   100 * dose(max_feed, kmh) >= stretch.width_cm * stretch.salt_g_per_m2
     and throw_for(stretch.width_cm, kmh).width_cm == stretch.width_cm
 }
+
+// How far ahead of a meter of this stretch a truck has to set off, at the stretch's top speed, for
+// its belt to give that meter its full weight. The belt gains on the meter itself too.
+pub fn run_up_m(stretch: Stretch) -> Size {
+  kmh = Speed.of(max_kmh(stretch)) else return 0  // No run-up would help.
+  feed_for(u32(stretch.need_g()), kmh).ceil_div(feed_change_per_meter(kmh)) - 1
+}

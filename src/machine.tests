@@ -32,3 +32,11 @@ test "a stretch's top speed is set by the truck, the belt or the spinner" {
   expect max_kmh(road(1, 1_396, 1_000)) == 1
   expect max_kmh(road(1, each(1_397, 1_400, 5_000), each(1, 1_000))) == 0
 }
+
+test "a run-up is for the stretch's top speed, and there's none if it has no such speed" {
+  expect run_up_m(road(1, 1_000, 40)) == 39  // 4,000 g/s, gained at 100 g/s a meter
+  expect run_up_m(road(1, 600, 10)) == 185   // 3,334 g/s, gained at 18 g/s a meter
+  expect run_up_m(road(1, 1_396, 10)) == 0
+  expect run_up_m(road(1, 1_396, 1_000)) == 1
+  expect run_up_m(road(1, 1_397, 1_000)) == 0
+}

@@ -112,9 +112,9 @@ test "a caller can ask exactly which meters went untreated, and why" {
     _ = send("ann 2 drive 80 50")
     expect send("gaps").trim()
       == `{"type":"gaps","from":0,"gaps":[`
-        + `{"from_m":0,"to_m":13,"stretch":1,"name":"Cwm Tâf",`
+        + `{"from_m":0,"to_m":13,"back_to_m":0,"stretch":1,"name":"Cwm Tâf",`
         + `"verdict":"undertreated","cause":"belt_lagging"},`
-        + `{"from_m":700,"to_m":750,"stretch":2,"name":"Bwlch",`
+        + `{"from_m":700,"to_m":750,"back_to_m":621,"stretch":2,"name":"Bwlch",`
         + `"verdict":"undertreated","cause":"too_fast_for_belt"}]}`
   })
 }

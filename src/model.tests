@@ -306,6 +306,7 @@ fn Model.gaps(self) -> List<Gap> {
     var gap = Gap {
       from_m: at,
       to_m: at + 1,
+      back_to_m: 0,
       stretch,
       name: name_of(stretch),
       verdict: mark.verdict,
@@ -320,7 +321,24 @@ fn Model.gaps(self) -> List<Gap> {
     gaps.push(gap)
   }
 
-  gaps
+  gaps.map(gap => Gap { ..gap, back_to_m: @back_to(gap.from_m) })
+}
+
+// Sets off from each meter in turn, nearest first, until the belt is fast enough at the gap.
+fn Model.back_to(self, from_m: Int) -> Int {
+  road = @places[from_m].road
+  kmh = road.max_kmh()
+  if kmh == 0 { return from_m }
+
+  settings = Model { ..self, at: 0, burst_m: 0 }.settings(kmh)
+  change = 3_600 / kmh
+  for start in reverse 0..from_m + 1 {
+    var feed = 0
+    for setting in settings[start..from_m + 1] { feed += (setting - feed).clamp(-change, change) }
+    if feed * 3_600 / (kmh * 1_000) >= road.need_g() { return start }
+  }
+
+  0
 }
 
 fn Model.history(self, meter: Int) -> History {

@@ -58,6 +58,10 @@ fn Trip.gaps(edit self) -> List<(Int, Int, Verdict, Cause)> {
     .map(gap => (Int(gap.from_m), Int(gap.to_m), gap.verdict, gap.cause))
 }
 
+fn Trip.back_tos(edit self, from: Int = 0) -> List<Int> {
+  json.decode<Gaps>(@ask("gaps {from}")).gaps.map(gap => Int(gap.back_to_m))
+}
+
 // The number and the grams of each pass that recorded a meter.
 fn Trip.passes(edit self, meter: Int) -> List<(Int, Int)> {
   json.decode<History>(@ask("meter {meter}")).passes.map(report => (report.pass, report.salt_g))
@@ -270,12 +274,15 @@ test "a forecast needs a speed and changes nothing, and a caller can have its na
 test "a gap says where to go back to, and a meter later is too late" {
   var trip = Trip.new(json.decode<List<Stretch>>(sample_route), 5_000_000, 1_500_000)
   _ = trip.after("drive 50 6800, drive 35 500")
-  expect trip.ask("gaps").contains(`"from_m":0,"to_m":11,"back_to_m":0,`)
-  expect trip.ask("gaps").contains(`"from_m":6600,"to_m":6800,"back_to_m":6561,`)
+  expect trip.gaps().map(gap => (gap.0, gap.1)) == [(0, 11), (6_600, 6_800)]
+  expect trip.back_tos() == [0, 6_561]
   expect trip.ask("gaps 6700").contains(`"from_m":6700,"to_m":6800,"back_to_m":6661,`)
 
   is_late = each(false, true)
   _ = trip.after(if is_late { "back 6562, drive 36 238" } else { "back 6561, drive 36 239" })
   expect trip.gaps().map(gap => (gap.0, gap.1))
     == if is_late { [(0, 11), (6_600, 6_601)] } else { [(0, 11)] }
+
+  _ = trip.after("back 0, drive 5 11")
+  expect trip.gaps().all(gap => gap.0 == 6_600)
 }
