@@ -286,3 +286,22 @@ test "a gap says where to go back to, and a meter later is too late" {
   _ = trip.after("back 0, drive 5 11")
   expect trip.gaps().all(gap => gap.0 == 6_600)
 }
+
+test "a blockage isn't blamed for a meter that got enough salt, too fast for the belt" {
+  route = Route.new(json.decode<List<Stretch>>(sample_route))
+  tolerance = each(0, 10)
+  var trip = Trip { server: Dispatcher.new(Truck.new(route, 5_000_000, 1_500_000, tolerance)) }
+  _ = trip.after("drive 36 7000, block 1, drive 37 10, block 8, drive 37 10")
+  expect trip.passes(7_005) == [(1, 385)] and trip.passes(7_015) == [(1, 357)]
+
+  gaps = trip.gaps().filter(gap => gap.0 >= 7_000)
+  if tolerance == 0 {
+    expect gaps == [(7_000, 7_020, :undertreated, :blocked)]
+  } else {
+    expect gaps == [
+      (7_000, 7_010, :undertreated, :too_fast_for_belt),
+      (7_010, 7_020, :undertreated, :blocked),
+    ]
+    expect trip.back_tos(from: 7_000) == [6_961, 6_971]
+  }
+}
