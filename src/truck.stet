@@ -65,6 +65,7 @@ pub spec fn is_fairly_judged(meter: Meter, stretch: Stretch, tolerance: Toleranc
   (meter.verdict() is :treated) == is_well_spread(meter, stretch, tolerance)
     and (meter.verdict() is :skipped) == (meter.salt_g == 0)
     and is_safely_judged(meter, stretch)
+    and is_worth_mending(meter, stretch, tolerance)
 }
 
 pub spec fn is_well_spread(meter: Meter, stretch: Stretch, tolerance: Tolerance) -> Bool {
@@ -85,6 +86,17 @@ spec fn is_safely_judged(meter: Meter, stretch: Stretch) -> Bool {
     5 * 100 * meter.salt_g >= 4 * asked_cg
   } else {
     100 * meter.salt_g < asked_cg or meter.width_cm < stretch.width_cm
+  }
+}
+
+// A cause never sends a driver to mend what wasn't wrong. More salt is no help to a meter that got
+// enough, so the hopper, the chute and the belt's lag are blamed only for one that didn't.
+spec fn is_worth_mending(meter: Meter, stretch: Stretch, tolerance: Tolerance) -> Bool {
+  cause = meter.cause else return true
+  match cause {
+    :hopper_empty | :blocked | :belt_lagging => not is_enough_salt(meter, stretch, tolerance)
+    :too_fast_for_belt => is_too_fast_for_belt(stretch, meter.kmh)
+    :too_fast_for_spinner => meter.width_cm < stretch.width_cm
   }
 }
 
