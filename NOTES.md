@@ -1,7 +1,7 @@
 # Notes
 
 ## Open questions
-- Should the tolerance also excuse driving too fast for the belt? At 10%, Storey Arms at 37 km/h gets 389 g of its 400 g, which the tolerance's ticket calls enough. But SPEC.md and rule 3 say that such a meter is never treated, and the ticket doesn't lift that. So it stays undertreated, with the cause that it has without a tolerance, and the supervisor still sees a gap there.
+None.
 
 ## What must always hold
 1. A pass records each meter that it drives once, as treated, undertreated or skipped, unless the meter is already treated. No order changes what a pass has recorded, or makes a meter's verdict worse, and a treated meter is never salted again.
@@ -30,9 +30,10 @@
 - Salt that a blockage holds back stays in the hopper, and the belt isn't sped up to make up for it.
 - No salt is spilled at a stop, and the belt then starts from rest.
 - A meter needs a whole number of grams, rounded up, and a stretch's `max_kmh` and what's too fast for the belt go by all of that, with no tolerance. Extra salt on one meter doesn't make up for another.
-- A meter that's short of salt or was driven too fast for the belt gets the first that applies of `hopper_empty`, `blocked`, `too_fast_for_belt` and `belt_lagging`, however slight the blockage. The hopper counts as empty if it holds less than the meter's full weight.
+- A meter without enough salt gets the first that applies of `hopper_empty`, `blocked`, `too_fast_for_belt` and `belt_lagging`, however slight the blockage. The hopper counts as empty if it holds less than the meter's full weight.
+- A meter that got enough salt across its full width, but was driven too fast for the belt, is always `too_fast_for_belt`, whatever the blockage or the hopper.
 - The spinner is blamed exactly when a meter got enough salt over too little width, even if it was also driven too fast for the belt.
-- The salt has run short only when a meter is recorded as `hopper_empty`. If the hopper's last grams treat the last meter within the tolerance, the load has lasted, though the forecast said that it wouldn't.
+- The salt has run short only when a meter is recorded as `hopper_empty`. If the hopper's last grams are enough for the last meter, within the tolerance, the load has lasted, though the forecast said that it wouldn't. That's so even if the meter was driven too fast.
 - A stretch that the machine can't treat at any speed is accepted, and recorded as undertreated.
 - A datagram gets no reply if it's over 512 bytes, isn't UTF-8, or doesn't begin with an ASCII letter.
 - A route has at most 1,000 km and 10,000 stretches. A stretch has at most 50 m of width, 1,000 g/m² and 120 bytes of name. A load is at most 1,000,000,000 g or ml. The server exits with 2 at the start if any of these is broken.

@@ -98,7 +98,7 @@ The record:
 - The salt spread plus the salt left equals the salt loaded, to the gram, over all refills and passes, in the truck and in every status. The same goes for brine.
 - A meter is treated exactly when one pass gave it enough salt across its full width, and wasn't too fast for the belt. No tolerance excuses that speed. A stretch is treated exactly when all of its meters are.
 - A meter is credited with no more salt than the lagging belt got through the chute, and no more width than the spinner threw.
-- A meter that got enough salt over too little width is `too_fast_for_spinner`. Any other that a pass fails to treat gets the first that applies of `hopper_empty` (it held less than the meter's full weight), `blocked` (however slightly), `too_fast_for_belt` and `belt_lagging`.
+- A meter that got enough salt over too little width is `too_fast_for_spinner`. One that got enough across its full width, but too fast for the belt, is `too_fast_for_belt`, whatever the blockage or the hopper. One without enough gets the first that applies of `hopper_empty` (it held less than the meter's full weight), `blocked` (however slightly), `too_fast_for_belt` and `belt_lagging`.
 - A meter's verdict is its best of any pass, and its cause comes from the latest pass with that verdict. The status's treated, undertreated and skipped meters go by those, and add up to the meters reached.
 
 The tolerance:

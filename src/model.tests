@@ -125,8 +125,8 @@ fn Model.spread(edit self, road: Road, kmh: Int) {
   is_too_fast = road.need_g() * kmh * 1_000 > 4_000 * 3_600
   faults: List<(Bool, Cause)> = [
     (not is_short and road.width_cm > 1_400 - 4 * kmh, :too_fast_for_spinner),
-    ((is_short or is_too_fast) and @salt_g < road.need_g(), :hopper_empty),
-    ((is_short or is_too_fast) and @blocked > 0, :blocked),
+    (is_short and @salt_g < road.need_g(), :hopper_empty),
+    (is_short and @blocked > 0, :blocked),
     (is_too_fast, :too_fast_for_belt),
     (is_short, :belt_lagging),
   ]

@@ -278,14 +278,15 @@ spec fn is_rightly_blamed(meter: Meter, stretch: Stretch, truck: Truck) -> Bool 
   is_blocked = truck.blockage > 0
   is_beyond_belt = need_g * meter.kmh * 1_000 > max_feed * 3_600
 
-  // Enough salt leaves only the spinner to blame, unless the truck outran the belt.
-  is_short = not has_enough or (is_beyond_belt and not is_narrow)
-  cause = meter.cause else return not is_short and meter.salt_g <= truck.salt_left_g
+  cause =
+    meter.cause else return has_enough and not is_beyond_belt and meter.salt_g <= truck.salt_left_g
+
   match cause {
-    :hopper_empty => is_short and is_empty
-    :blocked => is_short and not is_empty and is_blocked
-    :too_fast_for_belt => is_short and not (is_empty or is_blocked) and is_beyond_belt
-    :belt_lagging => is_short and not (is_empty or is_blocked or is_beyond_belt)
+    :hopper_empty => not has_enough and is_empty
+    :blocked => not has_enough and not is_empty and is_blocked
+    :too_fast_for_belt if has_enough => is_beyond_belt and not is_narrow
+    :too_fast_for_belt => not (is_empty or is_blocked) and is_beyond_belt
+    :belt_lagging => not (has_enough or is_empty or is_blocked or is_beyond_belt)
     :too_fast_for_spinner => has_enough and is_narrow
   }
 }
@@ -306,8 +307,8 @@ fn Truck.spread(self, stretch: Stretch, kmh: Speed, feed: Feed, width_cm: Width)
   is_beyond_belt = machine.dose(max_feed, kmh) < need_g
   cause: Cause? = if has_enough and width_cm < stretch.width_cm {
     :too_fast_for_spinner
-  } else if has_enough and not is_beyond_belt {
-    none
+  } else if has_enough {
+    if is_beyond_belt { :too_fast_for_belt } else { none }
   } else if @salt_left_g < need_g {
     :hopper_empty
   } else if @blockage > 0 {

@@ -258,13 +258,19 @@ test "no tolerance treats a meter that's driven too fast for the belt" {
   expect truck.causes(from: 200) == [:too_fast_for_belt]
 }
 
-test "such a meter keeps the cause that it has without a tolerance" {
-  var truck = truck_on([road(100, 1_000, 40)], salt_g: 12_372, tolerance: each(0, 10))
+test "such a meter is blamed on the chute or the hopper only if it lacks enough salt" {
+  tolerance = each(0, 10)
+  var truck = truck_on([road(100, 1_000, 40)], salt_g: 12_372, tolerance: tolerance)
   truck.drive(37, 50)
   truck.set_blockage(1)
   truck.drive(37, 2)
   expect truck.doses(from: 49) == [389, 385, 380]
-  expect truck.causes(from: 49) == [:too_fast_for_belt, :blocked, :hopper_empty]
+  expect truck.has_salt_run_short == (tolerance == 0)
+  if tolerance == 0 {
+    expect truck.causes(from: 49) == [:too_fast_for_belt, :blocked, :hopper_empty]
+  } else {
+    expect truck.causes(from: 49) == [:too_fast_for_belt]
+  }
 }
 
 test "enough salt on too narrow a strip is the spinner's fault, even beyond the belt's limit" {
