@@ -305,3 +305,14 @@ test "a blockage isn't blamed for a meter that got enough salt, too fast for the
     expect trip.back_tos(from: 7_000) == [6_961, 6_971]
   }
 }
+
+test "speed isn't blamed for a road that the spinner can't cover at any speed" {
+  var trip = Trip.new([road(10, 1_396, 10), road(10, 1_397, 10)], 100_000, 50_000)
+  _ = trip.after("drive 1 5, drive 2 5, drive 1 10")
+  expect trip.gaps().map(gap => "{gap.0} to {gap.1}, {gap.3}")
+    == ["5 to 10, too_fast_for_spinner", "10 to 20, too_wide_for_spinner"]
+  expect trip.back_tos() == [5, 10]
+  expect trip.ask("meter 15")
+    == `{"type":"meter","meter":15,"passes":[`
+      + `{"pass":1,"kmh":1,"salt_g":140,"verdict":"undertreated","cause":"too_wide_for_spinner"}]}`
+}
