@@ -90,13 +90,14 @@ spec fn is_safely_judged(meter: Meter, stretch: Stretch) -> Bool {
 }
 
 // A cause never sends a driver to mend what wasn't wrong. More salt is no help to a meter that got
-// enough, so the hopper, the chute and the belt's lag are blamed only for one that didn't.
+// enough, so the hopper, the chute and the belt's lag are blamed only for one that didn't. And
+// the truck is too fast for the spinner only where some speed would do.
 spec fn is_worth_mending(meter: Meter, stretch: Stretch, tolerance: Tolerance) -> Bool {
   cause = meter.cause else return true
   match cause {
     :hopper_empty | :blocked | :belt_lagging => not is_enough_salt(meter, stretch, tolerance)
     :too_fast_for_belt => is_too_fast_for_belt(stretch, meter.kmh)
-    :too_fast_for_spinner => meter.width_cm < stretch.width_cm
+    :too_fast_for_spinner => meter.width_cm < stretch.width_cm and machine.max_kmh(stretch) > 0
   }
 }
 
