@@ -1,7 +1,7 @@
 # Notes
 
 ## Open questions
-None.
+- Should a stretch over 1,396 cm be `too_wide_for_spinner` even where a meter lacks enough salt? The ticket changes only what was `too_fast_for_spinner`, and has such a meter keep its cause. So 1,500 cm at 40 g/m² is `too_fast_for_belt` at 50 km/h, and the driver learns that it's too wide only by slowing down, or from its `max_kmh` of 0. At 1,000 g/m² it's `too_fast_for_belt` even at 1 km/h.
 
 ## What must always hold
 1. A pass records each meter that it drives once, as treated, undertreated or skipped, unless the meter is already treated. No order changes what a pass has recorded, or makes a meter's verdict worse, and a treated meter is never salted again.

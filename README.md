@@ -74,7 +74,7 @@ An order's reply has the `type` `done`, with a `status`, or `refused`, with the 
 | `status` | The trip's `tolerance_percent`; the truck's `pass` and `position_m`; the meters driven, treated, undertreated and skipped; the machine's settings; the salt and the brine that were loaded, have been used, are left and are still needed; and `salt_will_last` and `brine_will_last` |
 | `forecast KMH` | The `kmh`, `salt_needed_g`, `brine_needed_ml`, `salt_will_last` and `brine_will_last` that a status would give if the truck went on from here at that speed, from 1 to 200, with its belt as it is now |
 | `stretches [FROM]` | Each stretch's totals, from that number on, and its `state`: `ahead`, `underway`, `treated`, `undertreated` or `skipped`. Its `max_kmh` is the highest speed at which the belt's limit gives its weight and the spinner its width, or 0 if there's none |
-| `gaps [METER]` | Each run of meters that wasn't treated, from `from_m` up to but not including `to_m`, with its `verdict` and its `cause`: `hopper_empty`, `blocked`, `too_fast_for_belt`, `belt_lagging` or `too_fast_for_spinner`. Its `back_to_m` is the latest meter, up to `from_m`, from which a truck that sets off at the stretch's `max_kmh` has its belt fast enough to give `from_m` its full weight, whatever the tolerance. It's 0 if there's too little road for that, and `from_m` if `max_kmh` is 0 |
+| `gaps [METER]` | Each run of meters that wasn't treated, from `from_m` up to but not including `to_m`, with its `verdict` and its `cause`: `hopper_empty`, `blocked`, `too_fast_for_belt`, `belt_lagging`, `too_fast_for_spinner` or `too_wide_for_spinner`. Its `back_to_m` is the latest meter, up to `from_m`, from which a truck that sets off at the stretch's `max_kmh` has its belt fast enough to give `from_m` its full weight, whatever the tolerance. It's 0 if there's too little road for that, and `from_m` if `max_kmh` is 0 |
 | `meter METER` | That meter's records, oldest first, as `passes`. Each has its `pass`, `kmh`, `salt_g`, `verdict` and, unless it was treated, `cause`. There are none for a meter that's unreached or beyond the route |
 
 Coverage is for all the road that's been reached, wherever the truck is now. Each meter counts once, with its best verdict of any pass, and the cause from the latest pass with that verdict. Totals of salt and brine count every pass.
@@ -86,7 +86,7 @@ A page has up to 20 stretches or gaps. If there are more, ask again from its `ne
 - A meter is **treated** if it got enough salt across the full width and wasn't driven too fast for the belt, **skipped** if it got no salt, and otherwise **undertreated**. With no tolerance, enough is the full weight.
 - On a later pass, the belt and the spinner run as on the first, but the gate is shut over a meter that's already treated: nothing is used or recorded there, even in a burst. Any other meter is judged by that pass alone.
 - The belt carries up to 4,000 g/s, and takes 4 s to get there from rest or back. So a sharp rise in speed undertreats some meters, and sharp braking wastes salt. The controller speeds the belt up ahead of a heavier stretch.
-- The spinner throws up to 14 m, less 4 cm for each km/h.
+- The spinner throws up to 14 m, less 4 cm for each km/h. So no speed covers a stretch that's over 1,396 cm.
 - Each 3 g of salt is wetted with 1 ml of brine, rounded up on each meter.
 - The forecast runs from the truck to the route's end, and counts nothing for a meter that's already treated. It supposes a steady speed, a clear chute and no new burst. In a status, that's the truck's speed, or 40 km/h if it's standing. A meter where the belt would fall short counts for all that it needs.
 - Once a meter has been recorded as `hopper_empty`, `salt_will_last` stays false until a refill adds some salt. Once a meter's salt has gone short of brine, so does `brine_will_last`, until a refill adds some brine. Going back doesn't clear either. So at the end of the route, they say whether the latest load did last.
@@ -98,7 +98,7 @@ The record:
 - The salt spread plus the salt left equals the salt loaded, to the gram, over all refills and passes, in the truck and in every status. The same goes for brine.
 - A meter is treated exactly when one pass gave it enough salt across its full width, and wasn't too fast for the belt. No tolerance excuses that speed. A stretch is treated exactly when all of its meters are.
 - A meter is credited with no more salt than the lagging belt got through the chute, and no more width than the spinner threw.
-- A meter that got enough salt over too little width is `too_fast_for_spinner`. One that got enough across its full width, but too fast for the belt, is `too_fast_for_belt`, whatever the blockage or the hopper. One without enough gets the first that applies of `hopper_empty` (it held less than the meter's full weight), `blocked` (however slightly), `too_fast_for_belt` and `belt_lagging`.
+- A meter that got enough salt over too little width is `too_wide_for_spinner` on a stretch over 1,396 cm, and otherwise `too_fast_for_spinner`. One that got enough across its full width, but too fast for the belt, is `too_fast_for_belt`, whatever the blockage or the hopper. One without enough gets the first that applies of `hopper_empty` (it held less than the meter's full weight), `blocked` (however slightly), `too_fast_for_belt` and `belt_lagging`.
 - A meter's verdict is its best of any pass, and its cause comes from the latest pass with that verdict. The status's treated, undertreated and skipped meters go by those, and add up to the meters reached.
 
 The tolerance:

@@ -91,6 +91,13 @@ pub fn throw_for(width_cm: Width, kmh: Speed) -> Throw {
   Throw { rpm, width_cm: rpm - slipstream_cm }
 }
 
+// Whether the spinner falls short of this width at every speed.
+pub fn is_too_wide(width_cm: Width) -> Bool {
+  claim result == every kmh: Speed { throw_for(width_cm, kmh).width_cm < width_cm }
+
+  throw_for(width_cm, 1).width_cm < width_cm
+}
+
 // The highest speed at which the machine can treat a stretch, or 0 if there's none.
 pub fn max_kmh(stretch: Stretch) -> Int {
   claim 0 <= result <= 200

@@ -22,6 +22,7 @@ table Road | width_cm: Int | g_per_m2: Int {
   trunk    | 730           | 20
   pass     | 1_000         | 40
   junction | 1_300         | 10
+  square   | 1_397         | 5
 }
 
 type Caller = ann | bob | cai
@@ -124,6 +125,7 @@ fn Model.spread(edit self, road: Road, kmh: Int) {
   is_short = road.need_g() - salt_g > road.need_g() * @tolerance / 100
   is_too_fast = road.need_g() * kmh * 1_000 > 4_000 * 3_600
   faults: List<(Bool, Cause)> = [
+    (not is_short and road.width_cm > 1_396, :too_wide_for_spinner),
     (not is_short and road.width_cm > 1_400 - 4 * kmh, :too_fast_for_spinner),
     (is_short and @salt_g < road.need_g(), :hopper_empty),
     (is_short and @blocked > 0, :blocked),
@@ -445,7 +447,7 @@ test "the server agrees with a plain spreader, whoever calls and whatever is rep
 // Generated trips are seldom long enough to fill a page.
 test "they agree on a long night, with several pages and every cause and state" {
   var rng = random.new(4)
-  plan = List.filled_by(70, _ => (Road.all[rng.below(4)], Length(1 + rng.below(20))))
+  plan = List.filled_by(70, _ => (Road.all[rng.below(5)], Length(1 + rng.below(20))))
   steps = List.filled_by(160, _ => {
     caller = Caller.all[rng.below(3)]
     action: Action = match rng.below(9) {

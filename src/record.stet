@@ -18,7 +18,14 @@ table rank(verdict: Verdict) -> Int {
 }
 
 // Why a meter wasn't treated.
-pub type Cause = hopper_empty | blocked | too_fast_for_belt | belt_lagging | too_fast_for_spinner
+pub type Cause =
+  | hopper_empty
+  | blocked
+  | too_fast_for_belt
+  | belt_lagging
+  | too_fast_for_spinner
+  | too_wide_for_spinner
+
 pub Cause is Json
 
 // What one pass did to the meter that begins at `at`. `cause` is none if it treated it. The fields

@@ -98,6 +98,7 @@ spec fn is_worth_mending(meter: Meter, stretch: Stretch, tolerance: Tolerance) -
     :hopper_empty | :blocked | :belt_lagging => not is_enough_salt(meter, stretch, tolerance)
     :too_fast_for_belt => is_too_fast_for_belt(stretch, meter.kmh)
     :too_fast_for_spinner => meter.width_cm < stretch.width_cm and machine.max_kmh(stretch) > 0
+    :too_wide_for_spinner => machine.max_kmh(stretch) == 0
   }
 }
 
@@ -288,7 +289,8 @@ spec fn is_rightly_blamed(meter: Meter, stretch: Stretch, truck: Truck) -> Bool 
     :too_fast_for_belt if has_enough => is_beyond_belt and not is_narrow
     :too_fast_for_belt => not (is_empty or is_blocked) and is_beyond_belt
     :belt_lagging => not (has_enough or is_empty or is_blocked or is_beyond_belt)
-    :too_fast_for_spinner => has_enough and is_narrow
+    :too_fast_for_spinner => has_enough and is_narrow and stretch.width_cm <= 1_396
+    :too_wide_for_spinner => has_enough and is_narrow and stretch.width_cm > 1_396
   }
 }
 
@@ -307,7 +309,11 @@ fn Truck.spread(self, stretch: Stretch, kmh: Speed, feed: Feed, width_cm: Width)
   // A meter that's driven too fast for the belt is never treated, even within the tolerance.
   is_beyond_belt = machine.dose(max_feed, kmh) < need_g
   cause: Cause? = if has_enough and width_cm < stretch.width_cm {
-    :too_fast_for_spinner
+    if machine.is_too_wide(stretch.width_cm) {
+      :too_wide_for_spinner
+    } else {
+      :too_fast_for_spinner
+    }
   } else if has_enough {
     if is_beyond_belt { :too_fast_for_belt } else { none }
   } else if @salt_left_g < need_g {

@@ -65,6 +65,15 @@ test "the right weight on too narrow a strip is undertreated" {
   expect truck.record.meters[199].verdict() == :undertreated
 }
 
+test "a road that's too wide is blamed at any speed, but only on a meter that got enough salt" {
+  var truck = truck_on([road(300, 1_500, 1)])
+  kmh = each(1, 200)
+  truck.drive(kmh, 299)
+  truck.set_blockage(50)
+  truck.drive(kmh, 1)
+  expect truck.causes(from: 298) == [:too_wide_for_spinner, :blocked]
+}
+
 test "the hopper gives its last gram, and the rest is skipped" {
   var truck = truck_on([road(5)], salt_g: 281)
   truck.drive(9, 5)
