@@ -109,6 +109,7 @@ The tolerance:
 The reports:
 - The pages of stretches list each one once, in order, with its own name, place, totals and state. Its salt counts every pass. A stretch is called skipped exactly when all of it was driven and none of it got salt. The belt's limit and the spinner can serve it at every speed up to its `max_kmh`, and at none above.
 - From the meter that you ask for, the pages of gaps leave out no untreated meter that's been reached. Each gap lies in the stretch that it names, and runs on for just as long as its verdict and cause stay the same there.
+- A truck that goes back to a gap's `back_to_m`, if that's above 0, and drives on at one speed within the stretch's `max_kmh`, with a clear chute and no stop or burst, treats as much of the gap as it drives, so long as it has salt left.
 - A meter's history has all of its records and no others, oldest first.
 
 Orders:
@@ -123,12 +124,13 @@ The forecast:
 - Neither is said to last when there's less than the untreated road ahead of the truck asks for. Gaps behind the truck don't count.
 - The salt isn't said to last if a meter has been recorded as `hopper_empty` since some was last added, nor the brine if a meter has gone short of it since some was last added. A hopper whose last grams give a meter enough salt isn't recorded as empty.
 
-Apart from the rule that no datagram causes a panic or a hang, these begin with a request as it was read, and end with its reply before that's written as JSON. The proofs that cover a whole run of requests are in src/proofs/dispatcher.stet.
+Apart from the rule that no datagram causes a panic or a hang, these begin with a request as it was read, and end with its reply before that's written as JSON. The proofs that cover a whole run of requests are in src/proofs/dispatcher.stet, and the one for `back_to_m` is in src/proofs/coverage.stet.
 
 ## What's only tested
 
 - Reading requests, routes and options, handing the options to the truck, writing replies, and passing datagrams between the socket and the dispatcher. That includes empty, broken and oversized datagrams, over real sockets.
 - Where the controller sets the belt and the spinner, and so just how much salt and brine each meter gets. That includes the doubling in a burst, and that they run as usual over treated meters. Also the settings and the route's length that a status shows, the reason that a refusal gives, and the machine's figures, such as the belt's limit, which the claims share with the code. Every reply to three callers, who repeat and misnumber their orders, is compared with a plain model's, with a tolerance and without.
+- That `back_to_m` is as late as it can be: from a meter later, at `max_kmh`, the gap's first meter lacks its full weight.
 - That a steady, safe speed treats everything once the belt has started.
 - That the forecast asks for no more than it should: at a steady, safe speed, it's exactly what goes on to be used, on a first pass or a second.
 - Many callers at once, and ten passes of the largest route, in which the slowest request takes about 0.2 s. Measured by hand, the server then holds about 190 MB.

@@ -1,6 +1,6 @@
 // Decides where to set the belt.
 import ./machine { Feed, Speed, max_feed }
-import ./route { Position, Route, Stretch }
+import ./route { Leg, Position, Route, Stretch }
 
 const burst_factor = 2
 
@@ -10,6 +10,12 @@ pub fn aim_g(stretch: Stretch, meter: Position, burst_end: Position) -> u32 {
   claim result >= stretch.need_g()
 
   u32(if meter < burst_end { burst_factor * stretch.need_g() } else { stretch.need_g() })
+}
+
+// The slowest that the belt can run over a meter, and still give a leg its weight from there on.
+pub spec fn least_feed(leg: Leg, meter: Int, kmh: Speed) -> Int {
+  machine.feed_for(u32(leg.stretch.need_g()), kmh)
+    - max(leg.start - meter, 0) * machine.feed_change_per_meter(kmh)
 }
 
 // The belt's setting for a meter of the leg at `index`. Since the belt lags, it's sped up ahead of
@@ -23,9 +29,13 @@ pub fn belt_setting(
 ) -> Feed {
   require index < route.legs.size
   require route.legs[index].start <= meter < route.legs[index].end
+  claim every i in index..route.legs.size { result >= least_feed(route.legs[i], meter, kmh) }
 
   var setting = machine.feed_for(aim_g(route.legs[index].stretch, meter, burst_end), kmh)
-  for ahead in route.legs[index + 1..] {
+  for next in index + 1..route.legs.size {
+    invariant every i in index..next { setting >= least_feed(route.legs[i], meter, kmh) }
+
+    ahead = route.legs[next]
     gain = (ahead.start - meter) * machine.feed_change_per_meter(kmh)
     if setting + gain >= max_feed { break }  // There's time to reach any feed from here on.
 

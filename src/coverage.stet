@@ -1,9 +1,14 @@
 // Reports on where the road was treated, a page at a time so that a reply fits in a datagram.
+part proofs/coverage
+
 import json { Json }
-import ./machine
+import ./machine { Speed }
 import ./record { Cause, Meter, Tally, Verdict, salt_spread_g }
-import ./route { Leg, Position, StretchNumber }
-import ./truck { Truck, is_fairly_judged, is_well_spread }
+import ./route { Leg, Distance, Position, StretchNumber }
+import ./truck {
+  Truck, belt_stays_on_course, feed_at, is_fairly_judged, is_on_course, is_ready_for,
+  is_well_spread,
+}
 
 const page_size = 20
 
@@ -185,6 +190,7 @@ spec fn is_true_gap(gap: Gap, truck: Truck) -> Bool {
   limit = min(leg.end, meters.size)
   gap.name == leg.stretch.name
     and leg.start <= gap.from_m < gap.to_m <= limit
+    and gap.back_to_m == max(gap.from_m - machine.run_up_m(leg.stretch), 0)
     and (gap.to_m == limit or not is_described(meters[gap.to_m], gap))
     and every at in gap.from_m..gap.to_m { is_described(meters[at], gap) }
 }

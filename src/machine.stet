@@ -117,6 +117,22 @@ spec fn can_treat(stretch: Stretch, kmh: Speed) -> Bool {
 // How far ahead of a meter of this stretch a truck has to set off, at the stretch's top speed, for
 // its belt to give that meter its full weight. The belt gains on the meter itself too.
 pub fn run_up_m(stretch: Stretch) -> Size {
+  // It's enough at that speed and at any lower one, and a meter less wouldn't be at that speed.
+  claim every kmh: Speed {
+    kmh > max_kmh(stretch) or can_reach(stretch, kmh, result + 1)
+  }
+
+  claim if Speed.of(max_kmh(stretch)) is some(top) {
+    not can_reach(stretch, top, result)
+  } else {
+    result == 0
+  }
+
   kmh = Speed.of(max_kmh(stretch)) else return 0  // No run-up would help.
   feed_for(u32(stretch.need_g()), kmh).ceil_div(feed_change_per_meter(kmh)) - 1
+}
+
+// Whether a belt that starts from rest can be up to a stretch's weight within this many meters.
+pub spec fn can_reach(stretch: Stretch, kmh: Speed, meters: Int) -> Bool {
+  meters * feed_change_per_meter(kmh) >= feed_for(u32(stretch.need_g()), kmh)
 }

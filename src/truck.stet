@@ -1,11 +1,11 @@
 // The truck on its route. Every change to the trip goes through this module.
-part proofs/truck
+part proofs/belt, proofs/truck
 
 import ./control
 import ./forecast { is_forecast_kept }
 import ./machine { Blockage, Dose, Feed, Rpm, Speed, is_too_fast_for_belt, max_feed }
 import ./record { Cause, Meter, Pass, Record, is_no_better, max_passes }
-import ./route { Distance, Position, Route, Stretch, Width, max_route_m }
+import ./route { Distance, Leg, Position, Route, Stretch, Width, max_route_m }
 
 const max_load = 1_000_000_000
 
@@ -150,6 +150,7 @@ pub fn Truck.drive(edit self, kmh: Speed, distance_m: Distance) fails Refusal {
   claim if fails { identical(self, old self) }
   claim if succeeds { has_driven(old self, self, kmh, distance_m) }
   claim if succeeds { has_kept_to_flow(old self, self, kmh, distance_m) }
+  claim if succeeds { has_kept_to_belt(old self, self, kmh) }
   claim is_forecast_kept(old self, self, kmh)
 
   if distance_m > @left_m() { fail :past_end }
@@ -164,6 +165,7 @@ pub fn Truck.drive(edit self, kmh: Speed, distance_m: Distance) fails Refusal {
 
     invariant is_forecast_kept(start, self, kmh)
     invariant has_kept_to_flow(start, self, kmh, driven_m)
+    invariant has_kept_to_belt(start, self, kmh)
 
     @drive_meter(kmh)
   }
@@ -227,6 +229,7 @@ fn Truck.drive_meter(edit self, kmh: Speed) {
   claim has_driven(old self, self, kmh, 1)
   claim if @pass == 1 { flow_of(self) == after_meter(flow_of(old self), @route, kmh) }
   claim is_forecast_kept(old self, self, kmh)
+  claim has_kept_to_belt(old self, self, kmh)
 
   // A meter is judged by the weight and the width in its record, so those mustn't be more than the
   // machine could deliver.
