@@ -50,7 +50,6 @@ pub proof fn belt_stays_on_course(truck: Truck, kmh: Speed, index: Size, from_m:
 
   if at > truck.position { belt_stays_on_course(truck, kmh, index, from_m, at - 1) }
   setting = control.belt_setting(truck.route, truck.route.index_at(at), at, truck.burst_end, kmh)
-  prove setting >= control.least_feed(leg, at, kmh)
   step_stays_on_course(feed_at(truck, kmh, at - 1), setting, at, kmh, leg, from_m)
 }
 

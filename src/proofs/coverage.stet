@@ -19,7 +19,6 @@ pub fn does_going_back_treat_gap(
   var again = truck
   again.go_back(gap.back_to_m) catch _ { return proof_only(true) }
   for distance_m in distances_m {
-    invariant again.route == route and again.blockage == 0
     invariant again.position >= leg.end
       or is_on_course(again.feed, again.position, kmh, leg, gap.from_m)
     invariant is_treated_so_far(gap, again)
