@@ -12,8 +12,8 @@ import ./route { Route }
 import ./status { Status }
 import ./truck {
   Load, Refusal, Tolerance, Truck, can_go_back, can_refill, has_begun_burst, has_driven,
-  has_gone_back, has_refilled, has_set_blockage, has_stopped, flow_of, has_kept_to_flow,
-  is_same_trip,
+  has_gone_back, has_refilled, has_set_blockage, has_stopped, flow_of, has_kept_to_belt,
+  has_kept_to_flow, is_same_trip,
 }
 
 // A caller is never forgotten, since a late copy of its first order would then be carried out
@@ -218,6 +218,7 @@ spec fn is_carried_out(action: Action, earlier: Truck, later: Truck) -> Bool {
       has_driven(earlier, later, kmh, distance_m)
         and is_forecast_kept(earlier, later, kmh)
         and has_kept_to_flow(earlier, later, kmh, distance_m)
+        and has_kept_to_belt(earlier, later, kmh)
     }
     :stop => has_stopped(earlier, later)
     :burst(distance_m) => has_begun_burst(earlier, later, distance_m)
