@@ -173,6 +173,15 @@ test "callers who refill and go back at once, and repeat themselves, have each d
     // Both senders of the first order to go back are told so. For the rest, the truck is there.
     expect replies.count(reply => reply is :done(_)) == 2
     expect replies.count(reply => reply is :refused(Refused { reason: :not_behind, .. })) == 4
+
+    // Once the truck has moved on it could go back again, but late copies get the same replies.
+    _ = send("ann 3 drive 36 30")
+    late = simulate(only: [], () => tasks.map_index(6, i => {
+      json.decode<Reply>(send("caller{i / 2} 2 back 50", socket: "socket{i}"))
+    }))
+
+    expect late == replies
+    expect status() is Status { pass: 2, position_m: 80, .. }
   })
 }
 
