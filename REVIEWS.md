@@ -1,5 +1,7 @@
 # Reviews
 
+Points 2, 6, 8, 9 and 12 have since been settled, and README.md says how the program behaves now. The others are still open.
+
 ## 2027-01-07, after the tolerance (04d9b05)
 
 **No bug found.**
