@@ -5,7 +5,7 @@ import ./dispatcher { Dispatcher }
 import ./forecast { Forecast }
 import ./machine { Blockage, Speed }
 import ./route { Position, Route }
-import ./samples { Lane, LaneLength, road }
+import ./samples { Lane, LaneLength, road, roads_of }
 import ./truck { Tolerance, Truck }
 
 fn ask(truck: Truck, query: Str) -> Text {
@@ -35,7 +35,7 @@ test "the load that a forecast asks for lasts at its speed, whatever the truck w
   kmh: Speed,
   tolerance: Tolerance,
 ) {
-  route = Route.new([road(60)] + lanes.map(lane => lane.stretch()) + [road(5, 1_300, 40)])
+  route = Route.new([road(60)] + roads_of(lanes) + [road(5, 1_300, 40)])
   var ample = Truck.new(route, 1_000_000_000, 1_000_000_000, tolerance)
   ample.take_steps(earlier, earlier_kmh)
   needs = json.decode<Forecast>(ask(ample, "forecast {kmh}"))
@@ -65,7 +65,7 @@ test "going back to where a gap says treats all of it, and a meter later wouldn'
   tolerance: Tolerance,
 ) {
   stretch = road(last.0, last.1, last.2)
-  route = Route.new([road(250)] + lanes.map(lane => lane.stretch()) + [stretch])
+  route = Route.new([road(250)] + roads_of(lanes) + [stretch])
   var truck = Truck.new(route, 1_000_000_000, 0, tolerance)
   truck.set_blockage(100)
   truck.drive(50, route.length_m)

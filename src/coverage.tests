@@ -1,7 +1,4 @@
-import ./route { Route, Stretch }
-import ./samples { road }
-
-fn truck_on(roads: [Stretch]) -> Truck { Truck.new(Route.new(roads), 1_000_000, 0) }
+import ./samples { road, truck_on }
 
 test "a stretch is treated only if all of it is, and skipped only if all of it is" {
   var truck = truck_on(List.filled(6, road(10)))

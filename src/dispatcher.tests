@@ -1,13 +1,8 @@
-import ./route { Route }
-import ./samples { road }
+import ./samples { lane, road, truck_on }
 
-fn dispatcher() -> Dispatcher {
-  Dispatcher.new(Truck.new(Route.new([road(1_000)]), 500_000, 0))
-}
+fn dispatcher() -> Dispatcher { Dispatcher.new(truck_on([road(1_000)], 500_000, 0)) }
 
-fn lane_dispatcher() -> Dispatcher {
-  Dispatcher.new(Truck.new(Route.new([road(100, 600, 10)]), 100_000, 50_000))
-}
+fn lane_dispatcher() -> Dispatcher { Dispatcher.new(truck_on([lane], 100_000, 50_000)) }
 
 fn refusal(caller: Str, number: Int, reason: Reason, next_number: Int) -> Reply {
   :refused(Refused { caller, number, reason, next_number })

@@ -1,15 +1,11 @@
-import ./route { Route, Stretch }
-import ./samples { Lane, LaneLength, SafeSpeed, road }
-
-fn truck_on(stretches: [Stretch]) -> Truck {
-  Truck.new(Route.new(stretches), 1_000_000_000, 1_000_000_000)
-}
+import ./route { Route }
+import ./samples { Lane, LaneLength, SafeSpeed, plenty, road, roads_of, truck_on }
 
 // What a status would say is needed.
 fn needs_of(truck: Truck) -> Needs { needs_to_finish(truck, supposed_kmh(truck)) }
 
 test "on an even road, each meter that's left needs the same" {
-  var truck = truck_on([road(1_000)])
+  var truck = truck_on([road(1_000)], plenty, plenty)
   expect needs_of(truck) == Needs { salt_g: 140_000, brine_ml: 47_000 }
   truck.drive(36, 900)
   expect needs_of(truck) == Needs { salt_g: 14_000, brine_ml: 4_700 }
@@ -18,14 +14,14 @@ test "on an even road, each meter that's left needs the same" {
 }
 
 test "neither a blockage nor driving too fast makes the road seem to need less" {
-  var truck = truck_on([road(1_000)])
+  var truck = truck_on([road(1_000)], plenty, plenty)
   truck.set_blockage(each(0, 100))
   truck.drive(each(36, 200), 900)
   expect needs_of(truck).salt_g == 14_000
 }
 
 test "salt that's spread ahead of a heavier stretch and after it is counted" {
-  var truck = truck_on([road(200), road(100, 900, 20), road(100)])
+  var truck = truck_on([road(200), road(100, 900, 20), road(100)], plenty, plenty)
   truck.drive(36, 100)
   expect needs_of(truck).salt_g == 200 * 140 + 100 * 180 + 2 * (10 + 20 + 30)
 }
@@ -35,7 +31,7 @@ test "the forecast is exactly what a truck at a steady, safe speed goes on to us
   kmh: SafeSpeed,
   burst_m: LaneLength?,
 ) {
-  var truck = truck_on([road(60)] + lanes.map(lane => lane.stretch()) + [road(1)])
+  var truck = truck_on([road(60)] + roads_of(lanes) + [road(1)], plenty, plenty)
   truck.drive(kmh, 59)
   if burst_m is some(distance_m) { truck.burst(distance_m) }
 
@@ -56,7 +52,7 @@ test "a load with nothing to spare lasts at any speed, through stops and blockag
   burst_m: LaneLength,
   steps: List<Step>,
 ) {
-  route = Route.new([road(60)] + lanes.map(lane => lane.stretch()) + [road(5, 1_300, 40)])
+  route = Route.new([road(60)] + roads_of(lanes) + [road(5, 1_300, 40)])
   ample = set_off(Truck.new(route, 1_000_000_000, 1_000_000_000), start_kmh, kmh, burst_m)
   needs = needs_of(ample)
   salt_g = ample.record.salt_g + needs.salt_g
@@ -87,14 +83,14 @@ fn set_off(take truck: Truck, start_kmh: Speed, kmh: Speed, burst_m: LaneLength)
 }
 
 test "a truck that's standing is expected to go on at 40 km/h" {
-  var truck = truck_on([road(100), road(100, 900, 20)])
+  var truck = truck_on([road(100), road(100, 900, 20)], plenty, plenty)
   standing = needs_of(truck)
   truck.drive(40, 200)
   expect standing.salt_g == truck.record.meters.sum(meter => max(Int(meter.salt_g), 140))
 }
 
 test "after going back, only the untreated meters ahead of the truck are counted" {
-  var truck = truck_on([road(100)])
+  var truck = truck_on([road(100)], plenty, plenty)
   for blockage in [100, 0, 50, 0] {
     truck.set_blockage(blockage)
     truck.drive(9, 20)
@@ -111,7 +107,7 @@ test "on a second pass too, the forecast is exactly what a steady, safe speed go
   kmh: SafeSpeed,
   burst_m: LaneLength?,
 ) {
-  var truck = truck_on([road(60)] + lanes.map(lane => lane.stretch()) + [road(1)])
+  var truck = truck_on([road(60)] + roads_of(lanes) + [road(1)], plenty, plenty)
   truck.drive(kmh, 60)
   for (first_kmh, meters) in first_pass {
     if meters <= truck.left_m() { truck.drive(first_kmh, meters) }
@@ -129,7 +125,7 @@ test "on a second pass too, the forecast is exactly what a steady, safe speed go
 }
 
 test "a forecast for another speed starts from the belt as it is now" {
-  var truck = truck_on([road(200)])
+  var truck = truck_on([road(200)], plenty, plenty)
   truck.drive(72, 100)
   told = Forecast.of(truck, 36)
   before_g = truck.record.salt_g

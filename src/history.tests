@@ -1,9 +1,7 @@
-import ./route { Route }
-import ./samples { road }
-import ./truck { Truck }
+import ./samples { road, truck_on }
 
 test "a meter lists the passes that drove it, oldest first, until one treats it" {
-  var truck = Truck.new(Route.new([road(10)]), 10_000, 0)
+  var truck = truck_on([road(10)], 10_000, 0)
   for (blockage, back_to) in [(50, 0), (100, 1), (0, 0), (0, 0), (0, 0)] {
     truck.set_blockage(blockage)
     truck.drive(9, 2)

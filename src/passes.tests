@@ -6,13 +6,9 @@ import ./forecast { Forecast }
 import ./history { History }
 import ./record { Cause, Verdict }
 import ./route { Route, Stretch }
-import ./samples { road }
+import ./samples { hill, lane, road, sample_route }
 import ./status { Status }
 import ./truck { Load, Tolerance, Truck }
-
-const lane = road(100, 600, 10)
-const hill = road(100, 1_000, 40)
-const sample_route: [u8] = embed "../routes/storey-arms.json"
 
 type Trip { server: Dispatcher, next_number: Int = 1 }
 
@@ -160,7 +156,7 @@ test "refills and passes have their limits" {
 }
 
 test "a second load finishes the sample route" {
-  var trip = Trip.new(json.decode<List<Stretch>>(sample_route), 3_000_000, 1_500_000)
+  var trip = Trip.new(sample_route(), 3_000_000, 1_500_000)
   expect trip.stretches().map(report => report.max_kmh) == [200, 98, 36, 49, 130]
   expect trip.after("drive 34 20000").skipped_m == 8_058
   expect trip.after("back 11800") is Status { salt_needed_g: 1_119_712, salt_will_last: false, .. }
@@ -272,7 +268,7 @@ test "a forecast needs a speed and changes nothing, and a caller can have its na
 }
 
 test "a gap says where to go back to, and a meter later is too late" {
-  var trip = Trip.new(json.decode<List<Stretch>>(sample_route), 5_000_000, 1_500_000)
+  var trip = Trip.new(sample_route(), 5_000_000, 1_500_000)
   _ = trip.after("drive 50 6800, drive 35 500")
   expect trip.gaps().map(gap => (gap.0, gap.1)) == [(0, 11), (6_600, 6_800)]
   expect trip.back_tos() == [0, 6_561]
@@ -288,7 +284,7 @@ test "a gap says where to go back to, and a meter later is too late" {
 }
 
 test "a blockage isn't blamed for a meter that got enough salt, too fast for the belt" {
-  route = Route.new(json.decode<List<Stretch>>(sample_route))
+  route = Route.new(sample_route())
   tolerance = each(0, 10)
   var trip = Trip { server: Dispatcher.new(Truck.new(route, 5_000_000, 1_500_000, tolerance)) }
   _ = trip.after("drive 36 7000, block 1, drive 37 10, block 8, drive 37 10")

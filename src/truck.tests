@@ -1,14 +1,5 @@
 import ./record { Tally }
-import ./samples { Lane, LaneLength, SafeSpeed, road }
-
-fn truck_on(
-  stretches: [Stretch],
-  salt_g: Load = 1_000_000,
-  brine_ml: Load = 0,
-  tolerance: Tolerance = 0,
-) -> Truck {
-  Truck.new(Route.new(stretches), salt_g, brine_ml, tolerance)
-}
+import ./samples { Lane, LaneLength, SafeSpeed, plenty, road, roads_of, truck_on }
 
 fn Truck.doses(self, from: Int = 0) -> List<Int> {
   @record.meters[from..].map(meter => Int(meter.salt_g))
@@ -157,8 +148,8 @@ test "at a steady, safe speed, all is treated once the belt has started" (
   lanes: List<Lane>,
   kmh: SafeSpeed,
 ) {
-  stretches = lanes.map(lane => lane.stretch())
-  var truck = truck_on([road(60)] + stretches, salt_g: 1_000_000_000)
+  stretches = roads_of(lanes)
+  var truck = truck_on([road(60)] + stretches, salt_g: plenty)
   truck.drive(kmh, truck.left_m())
   expect truck.causes(from: 59) == [none]
 }
@@ -312,7 +303,7 @@ test "a first pass spreads the same whatever the tolerance, which only ever trea
   brine_ml: u16,
   tolerance: Tolerance,
 ) {
-  stretches = [road(60)] + lanes.map(lane => lane.stretch())
+  stretches = [road(60)] + roads_of(lanes)
   [strict, tolerant] = [0, tolerance].map(percent => {
     var truck = truck_on(stretches, salt_g, brine_ml, percent)
     for (kmh, meters, blockage) in drives {
