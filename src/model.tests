@@ -1,14 +1,14 @@
 // Compares the server's answers with a slow, plain spreader that shares none of its code.
 import json
 import random
-import ./coverage { Gap, Gaps, State, StretchReport, Stretches }
-import ./dispatcher { Dispatcher, Done, Reason, Refused, Reply }
+import ./coverage { Gap, State, StretchReport }
+import ./dispatcher { Done, Reason, Refused, Reply }
 import ./forecast { Forecast }
 import ./history { History, PassReport }
 import ./record { Cause, Verdict }
-import ./route { Route, Stretch }
+import ./route { Stretch }
 import ./status { Status }
-import ./truck { Truck }
+import ./trips { Trip }
 
 type Length = Int where 1 <= it <= 40
 type Kmh = Int where 1 <= it <= 200
@@ -367,28 +367,6 @@ fn Order.line(self) -> Text {
   "{@caller.name} {@number} {action}"
 }
 
-fn ask(edit server: Dispatcher, line: Str) -> Text {
-  json.encode(server.answer(line) else panic("there was no reply"))
-}
-
-fn all_stretches(edit server: Dispatcher) -> List<StretchReport> {
-  var reports = List<StretchReport>(), from = 1
-  loop {
-    page = json.decode<Stretches>(ask(edit server, "stretches {from}"))
-    reports += page.stretches
-    from = page.next else return reports
-  }
-}
-
-fn all_gaps(edit server: Dispatcher) -> List<Gap> {
-  var gaps = List<Gap>(), from = 0
-  loop {
-    page = json.decode<Gaps>(ask(edit server, "gaps {from}"))
-    gaps += page.gaps
-    from = page.next else return gaps
-  }
-}
-
 // Returns the model as the steps leave it.
 fn compare(
   plan: [(Road, Length)],
@@ -405,7 +383,7 @@ fn compare(
     model.places.grow_by(length_m, Place { road, stretch: number })
   }
 
-  var server = Dispatcher.new(Truck.new(Route.new(stretches), salt_g, brine_ml, tolerance))
+  var trip = Trip.new(stretches, salt_g, brine_ml, tolerance)
   var sent = List<Order>()
   for step in steps {
     order = match step {
@@ -418,17 +396,17 @@ fn compare(
     }
 
     sent.push(order)
-    expect ask(edit server, order.line()) == json.encode(model.obey(order))
-    expect json.decode<Status>(ask(edit server, "status")) == model.status()
+    expect trip.ask(order.line()) == json.encode(model.obey(order))
+    expect trip.status() == model.status()
 
     kmh = 1 + sent.size * 37 % 200  // This comes to every speed in turn.
-    expect json.decode<Forecast>(ask(edit server, "forecast {kmh}")) == model.forecast(kmh)
+    expect trip.forecast(kmh) == model.forecast(kmh)
   }
 
-  expect all_stretches(edit server) == model.stretches()
-  expect all_gaps(edit server) == model.gaps()
+  expect trip.stretches() == model.stretches()
+  expect trip.gaps() == model.gaps()
   for meter in 0..=best_marks(model.places).size {
-    expect json.decode<History>(ask(edit server, "meter {meter}")) == model.history(meter)
+    expect trip.history(meter) == model.history(meter)
   }
 
   model

@@ -1,72 +1,17 @@
 // Whole trips with refills, several passes and tolerances, as one caller sees them.
 import json
-import ./coverage { Gaps, StretchReport, Stretches }
-import ./dispatcher { Dispatcher, Refused, Reply }
+import ./coverage { StretchReport }
+import ./dispatcher { Refused, Reply }
 import ./forecast { Forecast }
-import ./history { History }
-import ./record { Cause, Verdict }
-import ./route { Route, Stretch }
+import ./record { Cause }
 import ./samples { hill, lane, road, sample_route }
 import ./status { Status }
-import ./truck { Load, Tolerance, Truck }
-
-type Trip { server: Dispatcher, next_number: Int = 1 }
-
-fn Trip.new(stretches: [Stretch], salt_g: Load, brine_ml: Load) -> Trip {
-  Trip { server: Dispatcher.new(Truck.new(Route.new(stretches), salt_g, brine_ml)) }
-}
-
-fn Trip.tolerating(stretch: Stretch, tolerance: Tolerance) -> Trip {
-  Trip { server: Dispatcher.new(Truck.new(Route.new([stretch]), 100_000, 50_000, tolerance)) }
-}
-
-fn Trip.ask(edit self, line: Str) -> Text {
-  json.encode(@server.answer(line) else panic("there was no reply"))
-}
-
-fn Trip.order(edit self, action: Str) -> Reply {
-  reply = json.decode<Reply>(@ask("ann {@next_number} {action}"))
-  if reply is not :invalid(_) { @next_number += 1 }
-  reply
-}
-
-// Each of these actions has to be done. Returns the status in the last one's reply.
-fn Trip.after(edit self, actions: Str) -> Status {
-  var status = @status()
-  for action in actions.split(',') {
-    :done(done) = @order(action) else panic("{action} wasn't done")
-    status = done.status
-  }
-
-  status
-}
-
-fn Trip.status(edit self) -> Status { json.decode<Status>(@ask("status")) }
-
-fn Trip.forecast(edit self, kmh: Int) -> Forecast { json.decode<Forecast>(@ask("forecast {kmh}")) }
-
-fn Trip.stretches(edit self) -> List<StretchReport> {
-  json.decode<Stretches>(@ask("stretches")).stretches
-}
-
-fn Trip.gaps(edit self) -> List<(Int, Int, Verdict, Cause)> {
-  json.decode<Gaps>(@ask("gaps")).gaps
-    .map(gap => (Int(gap.from_m), Int(gap.to_m), gap.verdict, gap.cause))
-}
-
-fn Trip.back_tos(edit self, from: Int = 0) -> List<Int> {
-  json.decode<Gaps>(@ask("gaps {from}")).gaps.map(gap => Int(gap.back_to_m))
-}
-
-// The number and the grams of each pass that recorded a meter.
-fn Trip.passes(edit self, meter: Int) -> List<(Int, Int)> {
-  json.decode<History>(@ask("meter {meter}")).passes.map(report => (report.pass, report.salt_g))
-}
+import ./trips { Trip, outline }
 
 test "a second pass treats just the meters that the first missed" {
   var trip = Trip.new([lane], 10_000, 5_000)
   expect trip.after("drive 36 100").salt_spread_g == 5_850
-  expect trip.gaps() == [(0, 5, :undertreated, :belt_lagging)]
+  expect outline(trip.gaps()) == [(0, 5, :undertreated, :belt_lagging)]
   expect trip.after("back 0")
     is Status { pass: 2, position_m: 0, driven_m: 100, kmh: 0, salt_needed_g: 300, .. }
 
@@ -84,7 +29,7 @@ test "a second pass treats just the meters that the first missed" {
 test "a truck that ran out is refilled once, goes back, and carries on into new road" {
   var trip = Trip.new([lane], 2_850, 5_000)
   _ = trip.after("drive 36 80")
-  expect trip.gaps().last() == (50, 80, :skipped, :hopper_empty)
+  expect outline(trip.gaps()).last() == (50, 80, :skipped, :hopper_empty)
   expect trip.order("refill 4000 0") is :refused(Refused { reason: :moving, .. })
   expect not trip.after("stop, refill 0 10").salt_will_last
 
@@ -96,7 +41,7 @@ test "a truck that ran out is refilled once, goes back, and carries on into new 
   expect trip.after("back 40").salt_needed_g == 3_000
   expect trip.after("drive 36 60")
     is Status { driven_m: 100, treated_m: 95, skipped_m: 0, salt_left_g: 1_000, .. }
-  expect trip.gaps() == [(0, 5, :undertreated, :belt_lagging)]
+  expect outline(trip.gaps()) == [(0, 5, :undertreated, :belt_lagging)]
 }
 
 test "two passes that are too fast don't add up, and a later one can't spoil a treatment" {
@@ -104,7 +49,7 @@ test "two passes that are too fast don't add up, and a later one can't spoil a t
   expect trip.stretches()[0].max_kmh == 36
   _ = trip.after("drive 50 100, back 0, drive 50 100")
   expect trip.passes(99) == [(1, 288), (2, 288)]
-  expect trip.gaps() == [(0, 100, :undertreated, :too_fast_for_belt)]
+  expect outline(trip.gaps()) == [(0, 100, :undertreated, :too_fast_for_belt)]
 
   for kmh in [5, 200] {
     _ = trip.after("back 0, drive {kmh} 100")
@@ -115,10 +60,10 @@ test "two passes that are too fast don't add up, and a later one can't spoil a t
 test "a gap has the best verdict of any pass, and the latest cause of that verdict" {
   var trip = Trip.new([lane], 20_000, 9_000)
   expect trip.after("block 50, drive 5 10, back 0, block 100, drive 5 10").skipped_m == 0
-  expect trip.gaps() == [(0, 10, :undertreated, :blocked)]
+  expect outline(trip.gaps()) == [(0, 10, :undertreated, :blocked)]
   expect trip.after("back 0").blocked_percent == 100
   expect trip.after("clear, drive 36 10").salt_spread_g == 750
-  expect trip.gaps() == [(0, 5, :undertreated, :belt_lagging)]
+  expect outline(trip.gaps()) == [(0, 5, :undertreated, :belt_lagging)]
 }
 
 test "bursts and drives count from the truck, and a burst doesn't open the gate" {
@@ -166,10 +111,10 @@ test "a second load finishes the sample route" {
 }
 
 test "a meter that's treated within the tolerance is in no gap, and a later pass leaves it alone" {
-  var trip = Trip.tolerating(lane, 20)
+  var trip = Trip.new([lane], tolerance: 20)
   expect trip.after("drive 36 100")
     is Status { salt_spread_g: 5_850, tolerance_percent: 20, treated_m: 96, .. }
-  expect trip.gaps() == [(0, 4, :undertreated, :belt_lagging)]
+  expect outline(trip.gaps()) == [(0, 4, :undertreated, :belt_lagging)]
   expect trip.after("back 0").salt_needed_g == 240
 
   _ = trip.after("drive 5 100")
@@ -179,64 +124,64 @@ test "a meter that's treated within the tolerance is in no gap, and a later pass
 }
 
 test "with no tolerance given, a meter needs its full weight" {
-  var trip = Trip.new([lane], 100_000, 50_000)
+  var trip = Trip.new([lane])
   expect trip.after("drive 36 100") is Status { salt_spread_g: 5_850, tolerance_percent: 0, .. }
-  expect trip.gaps() == [(0, 5, :undertreated, :belt_lagging)]
+  expect outline(trip.gaps()) == [(0, 5, :undertreated, :belt_lagging)]
 }
 
 test "a tolerance forgives a small rise in speed, and changes neither the salt nor max_kmh" {
   trunk = road(100, 730, 20)
-  var tolerant = Trip.tolerating(trunk, 10), strict = Trip.tolerating(trunk, 0)
+  var tolerant = Trip.new([trunk], tolerance: 10), strict = Trip.new([trunk], tolerance: 0)
   expect tolerant.after("drive 43 50, drive 47 50").salt_spread_g == 13_120
   expect tolerant.passes(50) == [(1, 139)]
-  expect tolerant.gaps() == [(0, 18, :undertreated, :belt_lagging)]
+  expect outline(tolerant.gaps()) == [(0, 18, :undertreated, :belt_lagging)]
   expect tolerant.stretches()[0].max_kmh == 98
 
   expect strict.after("drive 43 50, drive 47 50").salt_spread_g == 13_120
-  expect strict.gaps()
+  expect outline(strict.gaps())
     == [(0, 21, :undertreated, :belt_lagging), (50, 52, :undertreated, :belt_lagging)]
 }
 
 test "at 10%, 54 g of 60 g is enough, and the forecast still asks for the full weight" {
-  var trip = Trip.tolerating(lane, 10)
+  var trip = Trip.new([lane], tolerance: 10)
   expect trip.after("block 10, drive 5 10, block 11, drive 5 10")
     is Status { treated_m: 10, salt_needed_g: 4_800, .. }
   expect trip.passes(0) == [(1, 54)] and trip.passes(10) == [(1, 53)]
-  expect trip.gaps() == [(10, 20, :undertreated, :blocked)]
+  expect outline(trip.gaps()) == [(10, 20, :undertreated, :blocked)]
 }
 
 // 21 g is over nine tenths of this road's 23.31 g, but not of its 24 whole grams.
 test "the tolerance is taken from the whole grams that a meter needs" {
-  var trip = Trip.tolerating(road(100, 333, 7), 10)
+  var trip = Trip.new([road(100, 333, 7)], tolerance: 10)
   expect trip.after("block 8, drive 5 10, block 12, drive 5 10").treated_m == 10
   expect trip.passes(0) == [(1, 22)] and trip.passes(10) == [(1, 21)]
-  expect trip.gaps() == [(10, 20, :undertreated, :blocked)]
+  expect outline(trip.gaps()) == [(10, 20, :undertreated, :blocked)]
 }
 
 test "there's no tolerance on width" {
   (tolerance, cause) = each((10, Cause.too_fast_for_spinner), (0, Cause.blocked))
-  var trip = Trip.tolerating(road(100, 1_300, 1), tolerance)
+  var trip = Trip.new([road(100, 1_300, 1)], tolerance: tolerance)
   _ = trip.after("block 5, drive 30 10")
   for meter in 0..10 { expect trip.passes(meter) == [(1, 12)] }
-  expect trip.gaps() == [(0, 10, :undertreated, cause)]
+  expect outline(trip.gaps()) == [(0, 10, :undertreated, cause)]
 }
 
 test "in a burst, the tolerance is taken from the route's weight" {
-  var trip = Trip.tolerating(lane, 10)
+  var trip = Trip.new([lane], tolerance: 10)
   expect trip.after("burst 10, block 55, drive 5 10").treated_m == 10
   for meter in 0..10 { expect trip.passes(meter) == [(1, 54)] }
 }
 
 test "a stretch that's driven too fast for the belt isn't treated, though it got enough salt" {
-  var trip = Trip.tolerating(road(100, 1_000, 40), 20)
+  var trip = Trip.new([road(100, 1_000, 40)], tolerance: 20)
   expect trip.after("drive 37 100").treated_m == 0
   expect trip.passes(99) == [(1, 389)]
-  expect trip.gaps() == [(0, 100, :undertreated, :too_fast_for_belt)]
+  expect outline(trip.gaps()) == [(0, 100, :undertreated, :too_fast_for_belt)]
   expect trip.stretches() is [StretchReport { state: :undertreated, max_kmh: 36, .. }]
 }
 
 test "salt that's short of the tolerance on each pass doesn't add up to enough" {
-  var trip = Trip.tolerating(lane, 10)
+  var trip = Trip.new([lane], tolerance: 10)
   expect trip.after("block 11, drive 5 10, back 0, drive 5 10").treated_m == 0
   expect trip.passes(0) == [(1, 53), (2, 53)]
 }
@@ -256,7 +201,7 @@ test "a forecast shows at the depot that a load for 40 km/h won't last at 80 km/
 }
 
 test "a forecast needs a speed and changes nothing, and a caller can have its name" {
-  var trip = Trip.new([lane], 100_000, 50_000)
+  var trip = Trip.new([lane])
   before = trip.status()
   for line in ["forecast", "forecast 0", "forecast 201", "forecast fast"] {
     expect json.decode<Reply>(trip.ask(line)) is :invalid(_)
@@ -270,27 +215,26 @@ test "a forecast needs a speed and changes nothing, and a caller can have its na
 test "a gap says where to go back to, and a meter later is too late" {
   var trip = Trip.new(sample_route(), 5_000_000, 1_500_000)
   _ = trip.after("drive 50 6800, drive 35 500")
-  expect trip.gaps().map(gap => (gap.0, gap.1)) == [(0, 11), (6_600, 6_800)]
-  expect trip.back_tos() == [0, 6_561]
+  expect trip.gaps().map(gap => (gap.from_m, gap.to_m)) == [(0, 11), (6_600, 6_800)]
+  expect trip.gaps().map(gap => gap.back_to_m) == [0, 6_561]
   expect trip.ask("gaps 6700").contains(`"from_m":6700,"to_m":6800,"back_to_m":6661,`)
 
   is_late = each(false, true)
   _ = trip.after(if is_late { "back 6562, drive 36 238" } else { "back 6561, drive 36 239" })
-  expect trip.gaps().map(gap => (gap.0, gap.1))
+  expect trip.gaps().map(gap => (gap.from_m, gap.to_m))
     == if is_late { [(0, 11), (6_600, 6_601)] } else { [(0, 11)] }
 
   _ = trip.after("back 0, drive 5 11")
-  expect trip.gaps().all(gap => gap.0 == 6_600)
+  expect trip.gaps().all(gap => gap.from_m == 6_600)
 }
 
 test "a blockage isn't blamed for a meter that got enough salt, too fast for the belt" {
-  route = Route.new(sample_route())
   tolerance = each(0, 10)
-  var trip = Trip { server: Dispatcher.new(Truck.new(route, 5_000_000, 1_500_000, tolerance)) }
+  var trip = Trip.new(sample_route(), 5_000_000, 1_500_000, tolerance)
   _ = trip.after("drive 36 7000, block 1, drive 37 10, block 8, drive 37 10")
   expect trip.passes(7_005) == [(1, 385)] and trip.passes(7_015) == [(1, 357)]
 
-  gaps = trip.gaps().filter(gap => gap.0 >= 7_000)
+  gaps = outline(trip.gaps().filter(gap => gap.from_m >= 7_000))
   if tolerance == 0 {
     expect gaps == [(7_000, 7_020, :undertreated, :blocked)]
   } else {
@@ -298,16 +242,16 @@ test "a blockage isn't blamed for a meter that got enough salt, too fast for the
       (7_000, 7_010, :undertreated, :too_fast_for_belt),
       (7_010, 7_020, :undertreated, :blocked),
     ]
-    expect trip.back_tos(from: 7_000) == [6_961, 6_971]
+    expect trip.gaps(from: 7_000).map(gap => gap.back_to_m) == [6_961, 6_971]
   }
 }
 
 test "speed isn't blamed for a road that the spinner can't cover at any speed" {
-  var trip = Trip.new([road(10, 1_396, 10), road(10, 1_397, 10)], 100_000, 50_000)
+  var trip = Trip.new([road(10, 1_396, 10), road(10, 1_397, 10)])
   _ = trip.after("drive 1 5, drive 2 5, drive 1 10")
-  expect trip.gaps().map(gap => "{gap.0} to {gap.1}, {gap.3}")
+  expect trip.gaps().map(gap => "{gap.from_m} to {gap.to_m}, {gap.cause}")
     == ["5 to 10, too_fast_for_spinner", "10 to 20, too_wide_for_spinner"]
-  expect trip.back_tos() == [5, 10]
+  expect trip.gaps().map(gap => gap.back_to_m) == [5, 10]
   expect trip.ask("meter 15")
     == `{"type":"meter","meter":15,"passes":[`
       + `{"pass":1,"kmh":1,"salt_g":140,"verdict":"undertreated","cause":"too_wide_for_spinner"}]}`
