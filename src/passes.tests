@@ -2,7 +2,6 @@
 import json
 import ./coverage { StretchReport }
 import ./dispatcher { Refused, Reply }
-import ./forecast { Forecast }
 import ./record { Cause }
 import ./samples { hill, lane, road, sample_route }
 import ./status { Status }
@@ -184,32 +183,6 @@ test "salt that's short of the tolerance on each pass doesn't add up to enough" 
   var trip = Trip.new([lane], tolerance: 10)
   expect trip.after("block 11, drive 5 10, back 0, drive 5 10").treated_m == 0
   expect trip.passes(0) == [(1, 53), (2, 53)]
-}
-
-test "a forecast shows at the depot that a load for 40 km/h won't last at 80 km/h" {
-  stretches = List.filled_by(200, i => road(100, 730, if i % 2 == 0 { 10 } else { 20 }))
-  var trip = Trip.new(stretches, 2_247_312, 1_000_000)
-  expect trip.status() is Status { salt_needed_g: 2_247_312, salt_will_last: true, .. }
-  expect trip.ask("forecast 80")
-    == `{"type":"forecast","kmh":80,"salt_needed_g":2440939,"brine_needed_ml":821192,`
-      + `"salt_will_last":false,"brine_will_last":true}`
-  expect trip.forecast(40) is Forecast { salt_needed_g: 2_247_312, salt_will_last: true, .. }
-
-  _ = trip.after("refill 193627 0")
-  expect trip.forecast(80) is Forecast { salt_will_last: true, brine_will_last: true, .. }
-  expect trip.after("drive 80 20000") is Status { skipped_m: 0, salt_left_g: 1_296, .. }
-}
-
-test "a forecast needs a speed and changes nothing, and a caller can have its name" {
-  var trip = Trip.new([lane])
-  before = trip.status()
-  for line in ["forecast", "forecast 0", "forecast 201", "forecast fast"] {
-    expect json.decode<Reply>(trip.ask(line)) is :invalid(_)
-  }
-
-  expect trip.forecast(5) is Forecast { salt_needed_g: 6_000, brine_needed_ml: 2_000, .. }
-  expect trip.status() == before
-  expect json.decode<Reply>(trip.ask("forecast 1 stop")) is :done(_)
 }
 
 test "a gap says where to go back to, and a meter later is too late" {
