@@ -1,9 +1,8 @@
-// Whole trips with refills, several passes and tolerances, as one caller sees them.
+// Trips of several passes and loads, as one caller sees them.
 import json
 import ./coverage { StretchReport }
 import ./dispatcher { Refused, Reply }
-import ./record { Cause }
-import ./samples { hill, lane, road, sample_route }
+import ./samples { hill, lane, sample_route }
 import ./status { Status }
 import ./trips { Trip, outline }
 
@@ -109,82 +108,6 @@ test "a second load finishes the sample route" {
     is Status { treated_m: 19_995, skipped_m: 0, salt_left_g: 80_621, .. }
 }
 
-test "a meter that's treated within the tolerance is in no gap, and a later pass leaves it alone" {
-  var trip = Trip.new([lane], tolerance: 20)
-  expect trip.after("drive 36 100")
-    is Status { salt_spread_g: 5_850, tolerance_percent: 20, treated_m: 96, .. }
-  expect outline(trip.gaps()) == [(0, 4, :undertreated, :belt_lagging)]
-  expect trip.after("back 0").salt_needed_g == 240
-
-  _ = trip.after("drive 5 100")
-  expect trip.stretches() is [StretchReport { state: :treated, salt_g: 6_090, .. }]
-  expect trip.ask("meter 4")
-    == `{"type":"meter","meter":4,"passes":[{"pass":1,"kmh":36,"salt_g":50,"verdict":"treated"}]}`
-}
-
-test "with no tolerance given, a meter needs its full weight" {
-  var trip = Trip.new([lane])
-  expect trip.after("drive 36 100") is Status { salt_spread_g: 5_850, tolerance_percent: 0, .. }
-  expect outline(trip.gaps()) == [(0, 5, :undertreated, :belt_lagging)]
-}
-
-test "a tolerance forgives a small rise in speed, and changes neither the salt nor max_kmh" {
-  trunk = road(100, 730, 20)
-  var tolerant = Trip.new([trunk], tolerance: 10), strict = Trip.new([trunk], tolerance: 0)
-  expect tolerant.after("drive 43 50, drive 47 50").salt_spread_g == 13_120
-  expect tolerant.passes(50) == [(1, 139)]
-  expect outline(tolerant.gaps()) == [(0, 18, :undertreated, :belt_lagging)]
-  expect tolerant.stretches()[0].max_kmh == 98
-
-  expect strict.after("drive 43 50, drive 47 50").salt_spread_g == 13_120
-  expect outline(strict.gaps())
-    == [(0, 21, :undertreated, :belt_lagging), (50, 52, :undertreated, :belt_lagging)]
-}
-
-test "at 10%, 54 g of 60 g is enough, and the forecast still asks for the full weight" {
-  var trip = Trip.new([lane], tolerance: 10)
-  expect trip.after("block 10, drive 5 10, block 11, drive 5 10")
-    is Status { treated_m: 10, salt_needed_g: 4_800, .. }
-  expect trip.passes(0) == [(1, 54)] and trip.passes(10) == [(1, 53)]
-  expect outline(trip.gaps()) == [(10, 20, :undertreated, :blocked)]
-}
-
-// 21 g is over nine tenths of this road's 23.31 g, but not of its 24 whole grams.
-test "the tolerance is taken from the whole grams that a meter needs" {
-  var trip = Trip.new([road(100, 333, 7)], tolerance: 10)
-  expect trip.after("block 8, drive 5 10, block 12, drive 5 10").treated_m == 10
-  expect trip.passes(0) == [(1, 22)] and trip.passes(10) == [(1, 21)]
-  expect outline(trip.gaps()) == [(10, 20, :undertreated, :blocked)]
-}
-
-test "there's no tolerance on width" {
-  (tolerance, cause) = each((10, Cause.too_fast_for_spinner), (0, Cause.blocked))
-  var trip = Trip.new([road(100, 1_300, 1)], tolerance: tolerance)
-  _ = trip.after("block 5, drive 30 10")
-  for meter in 0..10 { expect trip.passes(meter) == [(1, 12)] }
-  expect outline(trip.gaps()) == [(0, 10, :undertreated, cause)]
-}
-
-test "in a burst, the tolerance is taken from the route's weight" {
-  var trip = Trip.new([lane], tolerance: 10)
-  expect trip.after("burst 10, block 55, drive 5 10").treated_m == 10
-  for meter in 0..10 { expect trip.passes(meter) == [(1, 54)] }
-}
-
-test "a stretch that's driven too fast for the belt isn't treated, though it got enough salt" {
-  var trip = Trip.new([road(100, 1_000, 40)], tolerance: 20)
-  expect trip.after("drive 37 100").treated_m == 0
-  expect trip.passes(99) == [(1, 389)]
-  expect outline(trip.gaps()) == [(0, 100, :undertreated, :too_fast_for_belt)]
-  expect trip.stretches() is [StretchReport { state: :undertreated, max_kmh: 36, .. }]
-}
-
-test "salt that's short of the tolerance on each pass doesn't add up to enough" {
-  var trip = Trip.new([lane], tolerance: 10)
-  expect trip.after("block 11, drive 5 10, back 0, drive 5 10").treated_m == 0
-  expect trip.passes(0) == [(1, 53), (2, 53)]
-}
-
 test "a gap says where to go back to, and a meter later is too late" {
   var trip = Trip.new(sample_route(), 5_000_000, 1_500_000)
   _ = trip.after("drive 50 6800, drive 35 500")
@@ -199,33 +122,4 @@ test "a gap says where to go back to, and a meter later is too late" {
 
   _ = trip.after("back 0, drive 5 11")
   expect trip.gaps().all(gap => gap.from_m == 6_600)
-}
-
-test "a blockage isn't blamed for a meter that got enough salt, too fast for the belt" {
-  tolerance = each(0, 10)
-  var trip = Trip.new(sample_route(), 5_000_000, 1_500_000, tolerance)
-  _ = trip.after("drive 36 7000, block 1, drive 37 10, block 8, drive 37 10")
-  expect trip.passes(7_005) == [(1, 385)] and trip.passes(7_015) == [(1, 357)]
-
-  gaps = outline(trip.gaps().filter(gap => gap.from_m >= 7_000))
-  if tolerance == 0 {
-    expect gaps == [(7_000, 7_020, :undertreated, :blocked)]
-  } else {
-    expect gaps == [
-      (7_000, 7_010, :undertreated, :too_fast_for_belt),
-      (7_010, 7_020, :undertreated, :blocked),
-    ]
-    expect trip.gaps(from: 7_000).map(gap => gap.back_to_m) == [6_961, 6_971]
-  }
-}
-
-test "speed isn't blamed for a road that the spinner can't cover at any speed" {
-  var trip = Trip.new([road(10, 1_396, 10), road(10, 1_397, 10)])
-  _ = trip.after("drive 1 5, drive 2 5, drive 1 10")
-  expect trip.gaps().map(gap => "{gap.from_m} to {gap.to_m}, {gap.cause}")
-    == ["5 to 10, too_fast_for_spinner", "10 to 20, too_wide_for_spinner"]
-  expect trip.gaps().map(gap => gap.back_to_m) == [5, 10]
-  expect trip.ask("meter 15")
-    == `{"type":"meter","meter":15,"passes":[`
-      + `{"pass":1,"kmh":1,"salt_g":140,"verdict":"undertreated","cause":"too_wide_for_spinner"}]}`
 }

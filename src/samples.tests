@@ -1,5 +1,6 @@
 // Roads and trucks for the other tests.
 import json
+import ./record { Cause }
 import ./route { Distance, Route, SpreadRate, Stretch, Width }
 import ./truck { Load, Tolerance, Truck }
 
@@ -36,4 +37,16 @@ pub fn truck_on(
   tolerance: Tolerance = 0,
 ) -> Truck {
   Truck.new(Route.new(stretches), salt_g, brine_ml, tolerance)
+}
+
+// The grams on each meter, from this one on.
+pub fn doses(truck: Truck, from: Int = 0) -> List<Int> {
+  truck.record.meters[from..].map(meter => Int(meter.salt_g))
+}
+
+// The causes in order along the road, with each run of the same cause listed once.
+pub fn causes(truck: Truck, from: Int = 0) -> List<Cause?> {
+  var found = truck.record.meters[from..].map(meter => meter.cause)
+  found.dedup()
+  found
 }
