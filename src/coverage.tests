@@ -1,4 +1,6 @@
-import ./samples { road, truck_on }
+import ./samples { Lane, LaneLength, plenty, road, roads_of, sample_route, truck_on }
+import ./trips { Trip }
+import ./truck { Tolerance }
 
 test "a stretch is treated only if all of it is, and skipped only if all of it is" {
   var truck = truck_on(List.filled(6, road(10)))
@@ -68,4 +70,59 @@ test "gaps come in pages" {
   expect first.gaps.size == 20 and first.next == 40
   second = gaps(truck, 40)
   expect second.gaps.size == 20 and second.next is none
+}
+
+test "a gap says where to go back to, and a meter later is too late" {
+  var trip = Trip.new(sample_route(), 5_000_000, 1_500_000)
+  _ = trip.after("drive 50 6800, drive 35 500")
+  expect trip.gaps().map(gap => (gap.from_m, gap.to_m)) == [(0, 11), (6_600, 6_800)]
+  expect trip.gaps().map(gap => gap.back_to_m) == [0, 6_561]
+  expect trip.ask("gaps 6700").contains(`"from_m":6700,"to_m":6800,"back_to_m":6661,`)
+
+  is_late = each(false, true)
+  _ = trip.after(if is_late { "back 6562, drive 36 238" } else { "back 6561, drive 36 239" })
+  expect trip.gaps().map(gap => (gap.from_m, gap.to_m))
+    == if is_late { [(0, 11), (6_600, 6_601)] } else { [(0, 11)] }
+
+  _ = trip.after("back 0, drive 5 11")
+  expect trip.gaps().all(gap => gap.from_m == 6_600)
+}
+
+type Rate = Int where 1 <= it <= 100
+type Reach = Int where 1 <= it <= 1_396
+
+// The lanes before the last stretch may be lighter or heavier than it, and are all skipped too.
+test "going back to where a gap says treats all of it, and a meter later wouldn't" (
+  lanes: List<Lane>,
+  last: (LaneLength, Reach, Rate),
+  inset_m: LaneLength,
+  asked_kmh: Speed,
+  tolerance: Tolerance,
+) {
+  stretch = road(last.0, last.1, last.2)
+  var trip = Trip.new([road(250)] + roads_of(lanes) + [stretch], plenty, 0, tolerance)
+  route_m = trip.status().route_m
+  _ = trip.after("block 100, drive 50 {route_m}, clear")
+
+  from_m = route_m - min(inset_m, stretch.length_m)
+  back_to_m = trip.gaps(from_m)[0].back_to_m
+  max_kmh = machine.max_kmh(stretch)
+  expect 0 < back_to_m <= from_m
+
+  mended = driven_again(trip.server.truck, back_to_m, each(max_kmh, min(asked_kmh, max_kmh)))
+  expect mended.record.meters[from_m..].all(meter => {
+    meter.verdict() is :treated and meter.salt_g >= stretch.need_g()
+  })
+
+  if back_to_m < from_m {
+    late = driven_again(trip.server.truck, back_to_m + 1, max_kmh)
+    expect late.record.meters[from_m].salt_g < stretch.need_g()
+  }
+}
+
+fn driven_again(take truck: Truck, from_m: Position, kmh: Speed) -> Truck {
+  var again = truck
+  again.go_back(from_m)
+  again.drive(kmh, again.left_m())
+  again
 }

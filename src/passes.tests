@@ -107,19 +107,3 @@ test "a second load finishes the sample route" {
   expect trip.after("drive 34 8200")
     is Status { treated_m: 19_995, skipped_m: 0, salt_left_g: 80_621, .. }
 }
-
-test "a gap says where to go back to, and a meter later is too late" {
-  var trip = Trip.new(sample_route(), 5_000_000, 1_500_000)
-  _ = trip.after("drive 50 6800, drive 35 500")
-  expect trip.gaps().map(gap => (gap.from_m, gap.to_m)) == [(0, 11), (6_600, 6_800)]
-  expect trip.gaps().map(gap => gap.back_to_m) == [0, 6_561]
-  expect trip.ask("gaps 6700").contains(`"from_m":6700,"to_m":6800,"back_to_m":6661,`)
-
-  is_late = each(false, true)
-  _ = trip.after(if is_late { "back 6562, drive 36 238" } else { "back 6561, drive 36 239" })
-  expect trip.gaps().map(gap => (gap.from_m, gap.to_m))
-    == if is_late { [(0, 11), (6_600, 6_601)] } else { [(0, 11)] }
-
-  _ = trip.after("back 0, drive 5 11")
-  expect trip.gaps().all(gap => gap.from_m == 6_600)
-}
