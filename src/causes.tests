@@ -1,4 +1,5 @@
 // Which cause a meter that isn't treated is given.
+import ./coverage { StretchReport }
 import ./samples { causes, doses, hill, road, sample_route, truck_on }
 import ./trips { Trip, outline }
 
@@ -93,4 +94,14 @@ test "speed isn't blamed for a road that the spinner can't cover at any speed" {
   expect trip.ask("meter 15")
     == `{"type":"meter","meter":15,"passes":[`
       + `{"pass":1,"kmh":1,"salt_g":140,"verdict":"undertreated","cause":"too_wide_for_spinner"}]}`
+}
+
+test "a meter without enough salt keeps its cause, however wide its stretch" {
+  var trip = Trip.new([road(100, 1_500, 40)])
+  _ = trip.after("drive 50 50, drive 5 50")
+  expect outline(trip.gaps())
+    == [(0, 50, :undertreated, :too_fast_for_belt), (50, 100, :undertreated, :too_wide_for_spinner)]
+  expect trip.gaps().map(gap => gap.back_to_m) == [0, 50]
+  expect trip.passes(49) == [(1, 259)] and trip.passes(99) == [(1, 600)]
+  expect trip.stretches() is [StretchReport { state: :undertreated, max_kmh: 0, .. }]
 }

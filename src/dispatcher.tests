@@ -78,3 +78,21 @@ test "when there's no room for another caller, those who are known can go on" {
   expect server.answer("cai 1 stop") == refusal("cai", 1, :too_many_callers, 1)
   expect server.answer("{each("ann", "bob")} 2 stop") is some(:done(_))
 }
+
+test "an order that means the same in other words counts as a copy" {
+  var server = lane_dispatcher()
+  first = server.answer("ann 1 clear")
+  expect first is some(:done(_)) and server.answer("ann 1 block 0") == first
+  expect server.answer("ann 1 block 1") == refusal("ann", 1, :number_reused, 2)
+}
+
+test "a refill that's too much uses up its number, so a smaller one needs the next" {
+  var server = lane_dispatcher()
+  for _ in 0..2 {
+    expect server.answer("ann 1 refill 1000000000 0") == refusal("ann", 1, :too_much, 2)
+  }
+
+  expect server.answer("ann 1 refill 1 0") == refusal("ann", 1, :number_reused, 2)
+  expect server.answer("ann 2 refill 1 0")
+    is some(:done(Done { status: Status { salt_loaded_g: 100_001, .. }, .. }))
+}

@@ -1,6 +1,8 @@
 // What the rest of the route needs, and whether the load will last, in a status and a forecast.
 import ./dispatcher { Reply }
+import ./history { PassReport }
 import ./machine { Blockage }
+import ./record { Cause }
 import ./samples { Lane, LaneLength, SafeSpeed, lane, plenty, road, roads_of, truck_on }
 import ./status { Status }
 import ./trips { Trip }
@@ -168,6 +170,32 @@ test "a forecast needs a speed and changes nothing, and a caller can have its na
   expect trip.forecast(5) is Forecast { salt_needed_g: 6_000, brine_needed_ml: 2_000, .. }
   expect trip.status() == before
   expect json.decode<Reply>(trip.ask("forecast 1 stop")) is :done(_)
+}
+
+test "a load has lasted if its last grams were enough, even for a meter that was driven too fast" {
+  (tolerance, cause) = each((0, Cause.hopper_empty), (10, Cause.too_fast_for_belt))
+  var trip = Trip.new([road(51, 1_000, 40)], salt_g: 11_987, tolerance: tolerance)
+  expect trip.after("drive 37 50") is Status { salt_left_g: 380, salt_will_last: false, .. }
+  expect trip.after("drive 37 1").salt_will_last == (tolerance == 10)
+  expect trip.history(50).passes
+    == [PassReport { pass: 1, kmh: 37, salt_g: 380, verdict: :undertreated, cause }]
+}
+
+test "a forecast counts a burst that's under way, and supposes a clear chute" {
+  var trip = Trip.new([lane])
+  expect trip.after("block 50, burst 10").salt_needed_g == 6_053
+  expect trip.forecast(5) is Forecast { salt_needed_g: 6_600, brine_needed_ml: 2_200, .. }
+  expect trip.after("drive 5 100").salt_spread_g == 3_300
+}
+
+test "a refill that's just enough for the road ahead isn't enough to go back for a gap too" {
+  var trip = Trip.new([lane], salt_g: 590)
+  _ = trip.after("drive 5 10")
+  expect trip.forecast(5) is Forecast { salt_needed_g: 5_400, salt_will_last: false, .. }
+  _ = trip.after("stop, refill 5400 0")
+  expect trip.forecast(5).salt_will_last
+  _ = trip.after("back 0")
+  expect trip.forecast(5) is Forecast { salt_needed_g: 5_460, salt_will_last: false, .. }
 }
 
 type Step = drive(Speed, LaneLength) | stop | block(Blockage) | burst(LaneLength) | back

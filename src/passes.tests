@@ -2,6 +2,7 @@
 import json
 import ./coverage { StretchReport }
 import ./dispatcher { Refused, Reply }
+import ./forecast { Forecast }
 import ./samples { hill, lane, sample_route }
 import ./status { Status }
 import ./trips { Trip, outline }
@@ -106,4 +107,13 @@ test "a second load finishes the sample route" {
   expect trip.after("refill 1200000 0").salt_will_last
   expect trip.after("drive 34 8200")
     is Status { treated_m: 19_995, skipped_m: 0, salt_left_g: 80_621, .. }
+}
+
+test "a truck at the route's end has no road to burst on or load for, but has to stop to refill" {
+  var trip = Trip.new([lane])
+  _ = trip.after("drive 5 100")
+  expect trip.order("refill 1 1") is :refused(Refused { reason: :moving, .. })
+  expect trip.after("burst 10").burst_left_m == 0
+  expect trip.forecast(200) is Forecast { salt_needed_g: 0, brine_needed_ml: 0, .. }
+  expect trip.after("stop, refill 1 1").salt_loaded_g == 100_001
 }
