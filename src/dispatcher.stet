@@ -7,6 +7,7 @@ import ./coverage { Gaps, Stretches }
 import ./forecast { Forecast, is_forecast_kept }
 import ./history { History }
 import ./machine { Speed }
+import ./promised
 import ./request { Action, Caller, Order, OrderNumber }
 import ./route { Route }
 import ./status { Status }

@@ -6,6 +6,7 @@ part proofs/forecast
 import json { Json }
 import ./control
 import ./machine { Feed, Speed }
+import ./promised
 import ./record { Record }
 import ./route { Position, Route }
 import ./truck { Truck, had_brine, had_salt, logged_between }
@@ -38,7 +39,9 @@ pub fn Forecast.of(truck: Truck, kmh: Speed) -> Forecast {
   // Whatever the trial run makes of it, the load isn't said to last if the road asks for more.
   spec least_cg = least_salt_cg(truck.route, truck.record, truck.position)
   claim if result.salt_will_last { 100 * truck.salt_left_g >= least_cg }
-  claim if result.brine_will_last { 3 * 100 * truck.brine_left_ml >= least_cg }
+  claim if result.brine_will_last {
+    promised.salt_g_per_brine_ml * 100 * truck.brine_left_ml >= least_cg
+  }
 
   needs = needs_to_finish(truck, kmh)
   Forecast {
@@ -93,7 +96,7 @@ spec fn trial_run(
   feed: Feed,
 ) -> Amounts {
   decreases route.length_m - from
-  claim 0 <= result.salt_g <= 3 * result.brine_ml
+  claim 0 <= result.salt_g <= promised.salt_g_per_brine_ml * result.brine_ml
   claim from < 0 or 100 * result.salt_g >= least_salt_cg(route, record, from)
 
   if not (0 <= from < route.length_m) { return Amounts { salt_g: 0, brine_ml: 0 } }

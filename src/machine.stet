@@ -1,6 +1,7 @@
 // How the belt and the spinner behave. The belt carries salt from the hopper to the spinner, which
 // throws it across the road. The truck is simulated a meter at a time, and a meter takes 3.6 s
 // divided by the speed in km/h.
+import ./promised
 import ./route { Stretch, Width }
 
 pub const max_feed = 4_000              // grams a second
@@ -100,7 +101,7 @@ pub fn is_too_wide(width_cm: Width) -> Bool {
 
 // The highest speed at which the machine can treat a stretch, or 0 if there's none.
 pub fn max_kmh(stretch: Stretch) -> Int {
-  claim 0 <= result <= 200
+  claim 0 <= result <= promised.top_kmh
   claim every kmh: Speed { can_treat(stretch, kmh) == (kmh <= result) }
 
   belt_kmh = max_dose / stretch.need_g()

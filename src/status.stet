@@ -1,6 +1,7 @@
 // The state of the trip, as callers see it.
 import json { Json }
 import ./forecast { Forecast, least_salt_cg, still_needed, supposed_kmh }
+import ./promised
 import ./truck { Truck, had_brine, had_salt }
 
 pub data Status is Json {
@@ -58,7 +59,9 @@ pub fn Status.of(truck: Truck) -> Status {
   // Whatever the trial run makes of it, the load isn't said to last if the road asks for more.
   spec least_cg = least_salt_cg(truck.route, truck.record, truck.position)
   claim if result.salt_will_last { 100 * truck.salt_left_g >= least_cg }
-  claim if result.brine_will_last { 3 * 100 * truck.brine_left_ml >= least_cg }
+  claim if result.brine_will_last {
+    promised.salt_g_per_brine_ml * 100 * truck.brine_left_ml >= least_cg
+  }
 
   outlook = Forecast.of(truck, supposed_kmh(truck))
   tally = truck.record.tally

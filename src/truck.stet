@@ -4,6 +4,7 @@ part proofs/belt, proofs/truck
 import ./control
 import ./forecast { is_forecast_kept }
 import ./machine { Blockage, Dose, Feed, Rpm, Speed, is_too_fast_for_belt, max_feed }
+import ./promised
 import ./record { Cause, Meter, Pass, Record, is_no_better, max_passes }
 import ./route { Distance, Leg, Position, Route, Stretch, Width, max_route_m }
 
@@ -107,7 +108,9 @@ pub spec fn had_salt(meters: [Meter]) -> Bool {
 }
 
 pub spec fn had_brine(meters: [Meter]) -> Bool {
-  every meter in meters { 3 * meter.brine_ml >= meter.salt_g }
+  every meter in meters {
+    promised.salt_g_per_brine_ml * meter.brine_ml >= meter.salt_g
+  }
 }
 
 pub fn Truck.new(
@@ -236,7 +239,7 @@ fn Truck.drive_meter(edit self, kmh: Speed) {
   claim (@feed - old @feed).abs() <= machine.feed_change_per_meter(kmh)
   claim every meter in logged_between(old self, self) {
     machine.can_deliver(meter.salt_g, @feed, @blockage, kmh)
-      and meter.width_cm <= @rpm - 4 * kmh
+      and meter.width_cm <= @rpm - promised.slipstream_cm_per_kmh * kmh
       and is_rightly_blamed(meter, @route.legs[@route.index_at(old @position)].stretch, old self)
   }
 
@@ -292,8 +295,8 @@ spec fn is_rightly_blamed(meter: Meter, stretch: Stretch, truck: Truck) -> Bool 
     :too_fast_for_belt if has_enough => is_beyond_belt and not is_narrow
     :too_fast_for_belt => not (is_empty or is_blocked) and is_beyond_belt
     :belt_lagging => not (has_enough or is_empty or is_blocked or is_beyond_belt)
-    :too_fast_for_spinner => has_enough and is_narrow and stretch.width_cm <= 1_396
-    :too_wide_for_spinner => has_enough and is_narrow and stretch.width_cm > 1_396
+    :too_fast_for_spinner => has_enough and is_narrow and stretch.width_cm <= promised.widest_cm
+    :too_wide_for_spinner => has_enough and is_narrow and stretch.width_cm > promised.widest_cm
   }
 }
 
@@ -396,7 +399,7 @@ pub fn Truck.go_back(edit self, meter: Position) fails Refusal {
 }
 
 pub spec fn can_go_back(truck: Truck, meter: Position) -> Bool {
-  meter < truck.position and truck.pass < 10
+  meter < truck.position and truck.pass < promised.max_passes
 }
 
 pub spec fn has_gone_back(earlier: Truck, later: Truck, meter: Position) -> Bool {
@@ -436,8 +439,8 @@ pub fn Truck.refill(edit self, salt_g: Load, brine_ml: Load) fails Refusal {
 
 pub spec fn can_refill(truck: Truck, salt_g: Int, brine_ml: Int) -> Bool {
   truck.kmh is none
-    and truck.salt_loaded_g + salt_g <= 1_000_000_000
-    and truck.brine_loaded_ml + brine_ml <= 1_000_000_000
+    and truck.salt_loaded_g + salt_g <= promised.max_load
+    and truck.brine_loaded_ml + brine_ml <= promised.max_load
 }
 
 // Each amount is added to what's left and to what's been loaded, and nothing but the load changes.

@@ -82,7 +82,11 @@ pub fn does_load_last(
     (asked, told.salt_will_last, told.brine_will_last)
   } else {
     told = Status.of(server.truck)
-    (Speed.of(told.kmh) else 40, told.salt_will_last, told.brine_will_last)
+    (
+      Speed.of(told.kmh) else promised.standing_forecast_kmh,
+      told.salt_will_last,
+      told.brine_will_last,
+    )
   }
 
   spec start = server.truck

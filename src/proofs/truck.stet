@@ -33,7 +33,7 @@ spec fn after_meter(flow: Flow, route: Route, kmh: Speed) -> Flow {
   setting = control.belt_setting(route, route.index_at(at), at, flow.burst_end, kmh)
   feed = machine.next_feed(flow.feed, setting, kmh)
   salt_g = min(machine.past_blockage(machine.dose(feed, kmh), flow.blockage), flow.salt_left_g)
-  brine_ml = min(salt_g.ceil_div(3), flow.brine_left_ml)
+  brine_ml = min(salt_g.ceil_div(promised.salt_g_per_brine_ml), flow.brine_left_ml)
   Flow {
     ..flow,
     position: at + 1,
