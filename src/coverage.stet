@@ -2,13 +2,11 @@
 part proofs/coverage
 
 import json { Json }
+import ./judge { counts_as_treated, is_fairly_judged }
 import ./machine { Speed }
 import ./record { Cause, Meter, Tally, Verdict, salt_spread_g }
 import ./route { Leg, Distance, Position, StretchNumber }
-import ./truck {
-  Truck, belt_stays_on_course, feed_at, is_fairly_judged, is_on_course, is_ready_for,
-  is_well_spread,
-}
+import ./truck { Truck, belt_stays_on_course, feed_at, is_on_course, is_ready_for }
 
 const page_size = 20
 
@@ -88,7 +86,7 @@ spec fn is_all_bare(truck: Truck, leg: Leg) -> Bool {
 // across the full width.
 spec fn is_all_treated(truck: Truck, leg: Leg) -> Bool {
   leg.end <= truck.record.meters.size and every at in leg.start..leg.end {
-    is_well_spread(truck.record.meters[at], leg.stretch, truck.tolerance)
+    counts_as_treated(truck.record.meters[at], leg.stretch, truck.tolerance)
   }
 }
 

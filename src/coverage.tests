@@ -1,7 +1,7 @@
 import ./dispatcher { Refused }
+import ./judge { Tolerance }
 import ./samples { Lane, LaneLength, plenty, road, roads_of, sample_route, truck_on }
 import ./trips { Trip }
-import ./truck { Tolerance }
 
 test "a stretch is treated only if all of it is, and skipped only if all of it is" {
   var truck = truck_on(List.filled(6, road(10)))

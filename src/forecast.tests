@@ -1,12 +1,12 @@
 // What the rest of the route needs, and whether the load will last, in a status and a forecast.
 import ./dispatcher { Reply }
 import ./history { PassReport }
+import ./judge { Tolerance }
 import ./machine { Blockage }
 import ./record { Cause }
 import ./samples { Lane, LaneLength, SafeSpeed, lane, plenty, road, roads_of, truck_on }
 import ./status { Status }
 import ./trips { Trip }
-import ./truck { Tolerance }
 
 // What a status would say is needed.
 fn needs_of(truck: Truck) -> Needs { needs_to_finish(truck, supposed_kmh(truck)) }

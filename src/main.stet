@@ -14,9 +14,10 @@ import serving
 import settings
 import tasks
 import ./dispatcher { Dispatcher }
+import ./judge { Tolerance }
 import ./request { max_datagram_size }
 import ./route { Route, Stretch }
-import ./truck { Load, Tolerance, Truck }
+import ./truck { Load, Truck }
 
 const host: Host = "127.0.0.1"
 

@@ -1,8 +1,9 @@
 // Roads and trucks for the other tests.
 import json
+import ./judge { Tolerance }
 import ./record { Cause }
 import ./route { Distance, Route, SpreadRate, Stretch, Width }
-import ./truck { Load, Tolerance, Truck }
+import ./truck { Load, Truck }
 
 // By default it needs 140 g on each meter.
 pub fn road(length_m: Distance, width_cm: Width = 700, salt_g_per_m2: SpreadRate = 20) -> Stretch {

@@ -1,11 +1,11 @@
 // What a tolerance forgives, and what it doesn't.
 import ./coverage { StretchReport }
+import ./judge { Tolerance }
 import ./machine { Blockage, Speed }
 import ./record { Cause, Meter, Tally }
 import ./samples { Lane, LaneLength, causes, doses, hill, lane, road, roads_of, truck_on }
 import ./status { Status }
 import ./trips { Trip, outline }
-import ./truck { Tolerance }
 
 test "with no tolerance given, a meter needs its full weight" {
   var trip = Trip.new([lane])

@@ -4,11 +4,12 @@ import ./coverage { Gap, Gaps, StretchReport, Stretches }
 import ./dispatcher { Dispatcher, Reply }
 import ./forecast { Forecast }
 import ./history { History }
+import ./judge { Tolerance }
 import ./record { Cause, Verdict }
 import ./route { Stretch }
 import ./samples { truck_on }
 import ./status { Status }
-import ./truck { Load, Tolerance }
+import ./truck { Load }
 
 // A fresh server, and a caller named ann who numbers her orders.
 pub type Trip { pub readonly server: Dispatcher, next_number: Int = 1 }

@@ -3,18 +3,16 @@ part proofs/belt, proofs/truck
 
 import ./control
 import ./forecast { is_forecast_kept }
-import ./machine { Blockage, Dose, Feed, Rpm, Speed, is_too_fast_for_belt, max_feed }
+import ./judge { Delivery, Tolerance, has_right_cause, is_fairly_judged }
+import ./machine { Blockage, Dose, Feed, Rpm, Speed }
 import ./promised
-import ./record { Cause, Meter, Pass, Record, is_no_better, max_passes }
+import ./record { Meter, Pass, Record, is_no_better, max_passes }
 import ./route { Distance, Leg, Position, Route, Stretch, Width, max_route_m }
 
 const max_load = 1_000_000_000
 
 // The grams in a hopper, or the milliliters in a tank.
 pub type Load = Int where 0 <= it <= max_load
-
-// How far a meter's salt may fall short of what it needs and still be enough, in percent.
-pub type Tolerance = Int where 0 <= it <= 20
 
 pub type Truck {
   pub readonly route: Route,
@@ -59,49 +57,6 @@ pub type Truck {
 
   // This covers any method that's added later, too.
   claim every method { is_same_trip(old self, self) }
-
-// A meter is called treated exactly when it got enough salt across the full width, and wasn't
-// driven too fast for the belt. It's called skipped exactly when it got no salt.
-pub spec fn is_fairly_judged(meter: Meter, stretch: Stretch, tolerance: Tolerance) -> Bool {
-  (meter.verdict() is :treated) == is_well_spread(meter, stretch, tolerance)
-    and (meter.verdict() is :skipped) == (meter.salt_g == 0)
-    and is_safely_judged(meter, stretch)
-    and is_worth_mending(meter, stretch, tolerance)
-}
-
-pub spec fn is_well_spread(meter: Meter, stretch: Stretch, tolerance: Tolerance) -> Bool {
-  is_enough_salt(meter, stretch, tolerance)
-    and meter.width_cm == stretch.width_cm
-    and not is_too_fast_for_belt(stretch, meter.kmh)
-}
-
-spec fn is_enough_salt(meter: Meter, stretch: Stretch, tolerance: Tolerance) -> Bool {
-  100 * meter.salt_g >= (100 - tolerance) * stretch.need_g()
-}
-
-// No tolerance hides a meter that lacks over a fifth of the route's weight, or sends a truck back
-// for one that got all of it across the full width.
-spec fn is_safely_judged(meter: Meter, stretch: Stretch) -> Bool {
-  asked_cg = stretch.width_cm * stretch.salt_g_per_m2
-  if meter.verdict() is :treated {
-    5 * 100 * meter.salt_g >= 4 * asked_cg
-  } else {
-    100 * meter.salt_g < asked_cg or meter.width_cm < stretch.width_cm
-  }
-}
-
-// A cause never sends a driver to mend what wasn't wrong. More salt is no help to a meter that got
-// enough, so the hopper, the chute and the belt's lag are blamed only for one that didn't. And
-// the truck is too fast for the spinner only where some speed would do.
-spec fn is_worth_mending(meter: Meter, stretch: Stretch, tolerance: Tolerance) -> Bool {
-  cause = meter.cause else return true
-  match cause {
-    :hopper_empty | :blocked | :belt_lagging => not is_enough_salt(meter, stretch, tolerance)
-    :too_fast_for_belt => is_too_fast_for_belt(stretch, meter.kmh)
-    :too_fast_for_spinner => meter.width_cm < stretch.width_cm and machine.max_kmh(stretch) > 0
-    :too_wide_for_spinner => machine.max_kmh(stretch) == 0
-  }
-}
 
 pub spec fn had_salt(meters: [Meter]) -> Bool {
   every meter in meters { meter.cause != :hopper_empty }
@@ -240,7 +195,11 @@ fn Truck.drive_meter(edit self, kmh: Speed) {
   claim every meter in logged_between(old self, self) {
     machine.can_deliver(meter.salt_g, @feed, @blockage, kmh)
       and meter.width_cm <= @rpm - promised.slipstream_cm_per_kmh * kmh
-      and is_rightly_blamed(meter, @route.legs[@route.index_at(old @position)].stretch, old self)
+  }
+
+  spec stretch = (old @route).legs[(old @route).index_at(old @position)].stretch
+  claim every meter in logged_between(old self, self) {
+    has_right_cause(meter, stretch, @tolerance, old @salt_left_g, @blockage)
   }
 
   index = @route.index_at(@position)
@@ -250,7 +209,7 @@ fn Truck.drive_meter(edit self, kmh: Speed) {
 
   // The gate is shut over a treated meter, but the belt and the spinner run on.
   if not @record.is_treated(@position) {
-    meter = @spread(@route.legs[index].stretch, kmh, feed, throw.width_cm)
+    meter = @entry_for(@route.legs[index].stretch, kmh, feed, throw.width_cm)
     spec before = @record
     @record.add(meter)
 
@@ -277,62 +236,18 @@ fn Truck.drive_meter(edit self, kmh: Speed) {
   @rpm = throw.rpm
 }
 
-// Whether a meter's cause was true of the truck that came to it, and no earlier cause was.
-spec fn is_rightly_blamed(meter: Meter, stretch: Stretch, truck: Truck) -> Bool {
-  need_g = stretch.need_g()
-  has_enough = is_enough_salt(meter, stretch, truck.tolerance)
-  is_narrow = meter.width_cm < stretch.width_cm
-  is_empty = truck.salt_left_g < need_g
-  is_blocked = truck.blockage > 0
-  is_beyond_belt = need_g * meter.kmh * 1_000 > max_feed * 3_600
-
-  cause =
-    meter.cause else return has_enough and not is_beyond_belt and meter.salt_g <= truck.salt_left_g
-
-  match cause {
-    :hopper_empty => not has_enough and is_empty
-    :blocked => not has_enough and not is_empty and is_blocked
-    :too_fast_for_belt if has_enough => is_beyond_belt and not is_narrow
-    :too_fast_for_belt => not (is_empty or is_blocked) and is_beyond_belt
-    :belt_lagging => not (has_enough or is_empty or is_blocked or is_beyond_belt)
-    :too_fast_for_spinner => has_enough and is_narrow and stretch.width_cm <= promised.widest_cm
-    :too_wide_for_spinner => has_enough and is_narrow and stretch.width_cm > promised.widest_cm
-  }
-}
-
-// Works out what falls on one meter, and judges the meter by that alone.
-fn Truck.spread(self, stretch: Stretch, kmh: Speed, feed: Feed, width_cm: Width) -> Meter {
+// What to record of the meter that the truck has come to, with its belt and spinner running so.
+fn Truck.entry_for(self, stretch: Stretch, kmh: Speed, feed: Feed, width_cm: Width) -> Meter {
   require width_cm <= stretch.width_cm
   claim (result.pass, result.at, result.kmh) == (@pass, @position, kmh)
   claim result.salt_g <= @salt_left_g and result.brine_ml <= @brine_left_ml
   claim machine.can_deliver(result.salt_g, feed, @blockage, kmh)
-  claim is_fairly_judged(result, stretch, @tolerance) and is_rightly_blamed(result, stretch, self)
+  claim is_fairly_judged(result, stretch, @tolerance)
+  claim has_right_cause(result, stretch, @tolerance, @salt_left_g, @blockage)
 
-  need_g = stretch.need_g()
   salt_g: Dose = min(machine.past_blockage(machine.dose(feed, kmh), @blockage), @salt_left_g)
-  has_enough = 100 * salt_g >= (100 - @tolerance) * need_g
-
-  // A meter that's driven too fast for the belt is never treated, even within the tolerance.
-  is_beyond_belt = machine.dose(max_feed, kmh) < need_g
-  cause: Cause? = if has_enough and width_cm < stretch.width_cm {
-    if machine.is_too_wide(stretch.width_cm) {
-      :too_wide_for_spinner
-    } else {
-      :too_fast_for_spinner
-    }
-  } else if has_enough {
-    if is_beyond_belt { :too_fast_for_belt } else { none }
-  } else if @salt_left_g < need_g {
-    :hopper_empty
-  } else if @blockage > 0 {
-    :blocked
-  } else if is_beyond_belt {
-    :too_fast_for_belt
-  } else {
-    :belt_lagging
-  }
-
   brine_ml: Dose = min(machine.brine_for(salt_g), @brine_left_ml)
+  delivery = Delivery { salt_g, width_cm, kmh, hopper_g: @salt_left_g, blockage: @blockage }
   Meter {
     at: u32(@position),
     pass: u8(@pass),
@@ -340,7 +255,7 @@ fn Truck.spread(self, stretch: Stretch, kmh: Speed, feed: Feed, width_cm: Width)
     salt_g: u16(salt_g),
     brine_ml: u16(brine_ml),
     width_cm: u16(width_cm),
-    cause,
+    cause: judge.cause_of(delivery, stretch, @tolerance),
   }
 }
 
