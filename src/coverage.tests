@@ -132,7 +132,8 @@ test "a gap's back_to_m stays where it is when the truck has gone back beyond it
   var trip = Trip.new(sample_route(), 5_000_000, 1_500_000)
   expect trip.after("drive 50 6800, back 100").salt_spread_g == 920_201
   expect trip.gaps().last() is some(Gap { from_m: 6_600, to_m: 6_800, back_to_m: 6_561, .. })
-  expect trip.order("back 6561") is :refused(Refused { reason: :not_behind, next_number: 4, .. })
+  expect trip.order("back 6561")
+    is :refused(Refused { reason: :truck(:not_behind), next_number: 4, .. })
 
   expect trip.after("drive 36 6700").salt_spread_g == 1_000_201
   expect trip.gaps() is [Gap { from_m: 0, to_m: 11, .. }]

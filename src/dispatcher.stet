@@ -34,22 +34,25 @@ pub type Reply =
 
 pub Reply is Json { tag = :member("type") }
 
-pub type Reason =
-  | out_of_order
-  | number_reused
-  | too_many_callers
-  | past_end
-  | moving
-  | too_much
-  | not_behind
-  | too_many_passes
+// Why an order was refused. Only the truck's refusal uses up the order's number.
+pub type Reason = dispatcher(Objection) | truck(Refusal)
+pub type Objection = out_of_order | number_reused | too_many_callers
 
-table reason_for(refusal: Refusal) -> Reason {
-  :past_end        => :past_end
-  :moving          => :moving
-  :too_much        => :too_much
-  :not_behind      => :not_behind
-  :too_many_passes => :too_many_passes
+// A reply has just the name of the objection or the refusal.
+pub Reason is Shown {
+  fn text(self) -> Text {
+    match self {
+      :dispatcher(objection) => objection.name
+      :truck(refusal) => refusal.name
+    }
+  }
+}
+
+pub Reason is FromText {
+  fn read(text: Str) -> Reason? {
+    if Objection.from_name(text) is some(objection) { return :dispatcher(objection) }
+    :truck(try Refusal.from_name(text))
+  }
 }
 
 pub data Done { caller: Text, number: Int, status: Status }
@@ -173,7 +176,7 @@ spec fn is_acknowledged(order: Order, reply: Reply, dispatcher: Dispatcher) -> B
   match receipt.outcome {
     :done(status) => reply == :done(Done { caller, number, status })
     :refused(refusal) => {
-      reason = reason_for(refusal)
+      reason = Reason.truck(refusal)
       reply == :refused(Refused { caller, number, reason, next_number: number + 1 })
     }
   }
@@ -185,13 +188,16 @@ fn Dispatcher.obey(edit self, order: Order) -> Reply {
   claim if is_due(order, old self) { result is :done(reply) and reply.status == Status.of(@truck) }
 
   if @receipts.get(order.caller) is some(receipt) and receipt.number == order.number {
-    if receipt.action != order.action { return @refuse(order, :number_reused) }
+    if receipt.action != order.action { return @refuse(order, :dispatcher(:number_reused)) }
     return @acknowledge(order, receipt.outcome)
   }
 
-  if order.number != @next_number(order.caller) { return @refuse(order, :out_of_order) }
+  if order.number != @next_number(order.caller) {
+    return @refuse(order, :dispatcher(:out_of_order))
+  }
+
   if @receipts.size >= max_callers and not @receipts.has(order.caller) {
-    return @refuse(order, :too_many_callers)
+    return @refuse(order, :dispatcher(:too_many_callers))
   }
 
   outcome = attempt(edit @truck, order.action)
@@ -249,7 +255,7 @@ fn carry_out(edit truck: Truck, action: Action) fails Refusal {
 fn Dispatcher.acknowledge(self, order: Order, outcome: Outcome) -> Reply {
   match outcome {
     :done(status) => :done(Done { caller: order.caller, number: order.number, status })
-    :refused(refusal) => @refuse(order, reason_for(refusal))
+    :refused(refusal) => @refuse(order, :truck(refusal))
   }
 }
 

@@ -149,7 +149,8 @@ test "callers who drive at once, and repeat themselves, have each order carried 
       for reply in pair {
         match json.decode<Reply>(reply) {
           :done(done) => _ = ends_m.add(done.status.driven_m)
-          other => expect other is :refused(Refused { number: 1, reason: :out_of_order, .. })
+          other =>
+            expect other is :refused(Refused { number: 1, reason: :dispatcher(:out_of_order), .. })
         }
       }
     }
@@ -172,7 +173,8 @@ test "callers who refill and go back at once, and repeat themselves, have each d
 
     // Both senders of the first order to go back are told so. For the rest, the truck is there.
     expect replies.count(reply => reply is :done(_)) == 2
-    expect replies.count(reply => reply is :refused(Refused { reason: :not_behind, .. })) == 4
+    expect replies.count(reply => reply is :refused(Refused { reason: :truck(:not_behind), .. }))
+      == 4
 
     // Once the truck has moved on it could go back again, but late copies get the same replies.
     _ = send("ann 3 drive 36 30")

@@ -2,13 +2,14 @@
 import json
 import random
 import ./coverage { Gap, State, StretchReport }
-import ./dispatcher { Done, Reason, Refused, Reply }
+import ./dispatcher { Done, Objection, Reason, Refused, Reply }
 import ./forecast { Forecast }
 import ./history { History, PassReport }
 import ./record { Cause, Verdict }
 import ./route { Stretch }
 import ./status { Status }
 import ./trips { Trip }
+import ./truck { Refusal }
 
 type Length = Int where 1 <= it <= 40
 type Kmh = Int where 1 <= it <= 200
@@ -170,8 +171,8 @@ fn Model.obey(edit self, order: Order) -> Reply {
 
   if order.number != @next_number(order.caller) { return @refusal(order, :out_of_order) }
   (caller, number) = (order.caller.name, order.number)
-  reply: Reply = if @attempt(order.action) is some(reason) {
-    :refused(Refused { caller, number, reason, next_number: number + 1 })
+  reply: Reply = if @attempt(order.action) is some(refusal) {
+    :refused(Refused { caller, number, reason: :truck(refusal), next_number: number + 1 })
   } else {
     :done(Done { caller, number, status: @status() })
   }
@@ -181,7 +182,7 @@ fn Model.obey(edit self, order: Order) -> Reply {
 }
 
 // Returns why the truck can't do it, or none if it has.
-fn Model.attempt(edit self, action: Action) -> Reason? {
+fn Model.attempt(edit self, action: Action) -> Refusal? {
   match action {
     :drive(_, meters) if meters > @left_m() => return :past_end
     :drive(kmh, meters) => @drive(kmh, meters)
@@ -198,7 +199,8 @@ fn Model.attempt(edit self, action: Action) -> Reason? {
   none
 }
 
-fn Model.refusal(self, order: Order, reason: Reason) -> Reply {
+fn Model.refusal(self, order: Order, objection: Objection) -> Reply {
+  reason = Reason.dispatcher(objection)
   next_number = @next_number(order.caller)
   :refused(Refused { caller: order.caller.name, number: order.number, reason, next_number })
 }

@@ -29,7 +29,7 @@ test "a truck that ran out is refilled once, goes back, and carries on into new 
   var trip = Trip.new([lane], 2_850, 5_000)
   _ = trip.after("drive 36 80")
   expect outline(trip.gaps()).last() == (50, 80, :skipped, :hopper_empty)
-  expect trip.order("refill 4000 0") is :refused(Refused { reason: :moving, .. })
+  expect trip.order("refill 4000 0") is :refused(Refused { reason: :truck(:moving), .. })
   expect not trip.after("stop, refill 0 10").salt_will_last
 
   refilled = trip.after("refill 4000 0")
@@ -72,7 +72,7 @@ test "bursts and drives count from the truck, and a burst doesn't open the gate"
     is Status { position_m: 30, driven_m: 30, salt_spread_g: 2_400, .. }
   expect trip.passes(15) == [(1, 60)]
   expect trip.passes(25) == [(2, 120)]
-  expect trip.order("drive 5 71") is :refused(Refused { reason: :past_end, .. })
+  expect trip.order("drive 5 71") is :refused(Refused { reason: :truck(:past_end), .. })
 }
 
 test "brine that ran short is made good only by brine, and isn't sprayed on treated meters" {
@@ -85,8 +85,8 @@ test "brine that ran short is made good only by brine, and isn't sprayed on trea
 
 test "refills and passes have their limits" {
   var trip = Trip.new([lane], 10_000, 5_000)
-  expect trip.order("back 0") is :refused(Refused { reason: :not_behind, .. })
-  expect trip.order("refill 999990001 5") is :refused(Refused { reason: :too_much, .. })
+  expect trip.order("back 0") is :refused(Refused { reason: :truck(:not_behind), .. })
+  expect trip.order("refill 999990001 5") is :refused(Refused { reason: :truck(:too_much), .. })
   expect trip.after("refill 999990000 0")
     is Status { salt_loaded_g: 1_000_000_000, brine_loaded_ml: 5_000, .. }
 
@@ -95,8 +95,8 @@ test "refills and passes have their limits" {
 
   for pass in 2..=10 { expect trip.after("drive 5 1, back 0").pass == pass }
   _ = trip.after("drive 5 1")
-  expect trip.order("back 1") is :refused(Refused { reason: :not_behind, .. })
-  expect trip.order("back 0") is :refused(Refused { reason: :too_many_passes, .. })
+  expect trip.order("back 1") is :refused(Refused { reason: :truck(:not_behind), .. })
+  expect trip.order("back 0") is :refused(Refused { reason: :truck(:too_many_passes), .. })
 }
 
 test "a second load finishes the sample route" {
@@ -112,7 +112,7 @@ test "a second load finishes the sample route" {
 test "a truck at the route's end has no road to burst on or load for, but has to stop to refill" {
   var trip = Trip.new([lane])
   _ = trip.after("drive 5 100")
-  expect trip.order("refill 1 1") is :refused(Refused { reason: :moving, .. })
+  expect trip.order("refill 1 1") is :refused(Refused { reason: :truck(:moving), .. })
   expect trip.after("burst 10").burst_left_m == 0
   expect trip.forecast(200) is Forecast { salt_needed_g: 0, brine_needed_ml: 0, .. }
   expect trip.after("stop, refill 1 1").salt_loaded_g == 100_001
