@@ -1,6 +1,6 @@
 // Answers callers, and carries out each of their orders once. A caller that hears nothing sends the
 // same order again, and the network may repeat or reorder datagrams by itself.
-part proofs/dispatcher
+part dispatcher/rules, proofs/dispatcher
 
 import json { Json }
 import ./coverage { Gaps, Stretches }
@@ -62,7 +62,7 @@ pub data Problem { message: Text }
 // What came of an order in its turn: the status just after it, or why the truck refused it.
 type Outcome = done(Status) | refused(Refusal)
 
-// A caller's latest order.
+// A caller's latest order, kept so that a copy of it can get the same reply.
 data Receipt { number: OrderNumber, action: Action, outcome: Outcome }
 
 pub type Dispatcher { pub readonly truck: Truck, receipts: Map<Text, Receipt> = Map() }
@@ -81,13 +81,14 @@ pub fn Dispatcher.answer(edit self, datagram: [u8]) -> Reply? {
   claim is_same_trip(old @truck, @truck)
   claim if result is not some(:done(_)) { identical(@truck, old @truck) }
   claim if request.parse(datagram) returns some(:order(order)) {
-    result is some(reply) and is_obeyed(order, reply, old self, self)
+    result is some(reply) and is_rightly_answered(order, reply, old self, self)
   } else {
     identical(self, old self) and result is not some(:done(_))
   }
 
   // Each query, and each order that's carried out, is answered from the truck as it is now.
-  claim if request.parse(datagram) returns some(:order(order)) and is_due(order, old self) {
+  claim if request.parse(datagram) returns some(:order(order))
+      and is_in_turn_and_possible(order, old self) {
     result is some(:done(reply)) and reply.status == Status.of(@truck)
   }
 
@@ -110,7 +111,7 @@ pub fn Dispatcher.answer(edit self, datagram: [u8]) -> Reply? {
 
   parsed = request.parse(datagram) catch e { return :invalid(Problem { message: e.message }) }
   match try parsed {
-    :order(order) => @obey(order)
+    :order(order) => @answer_order(order)
     :status => :status(Status.of(@truck))
     :forecast(kmh) => :forecast(Forecast.of(@truck, kmh))
     :stretches(from) => :stretches(coverage.stretches(@truck, from))
@@ -119,77 +120,18 @@ pub fn Dispatcher.answer(edit self, datagram: [u8]) -> Reply? {
   }
 }
 
-fn Dispatcher.next_number(self, caller: Str) -> Int {
-  if @receipts.get(caller) is some(receipt) { receipt.number + 1 } else { 1 }
-}
-
-// A caller's next order is carried out if the truck can do it, and refused if not. Either way, that
-// uses up its number for good. No other order changes anything: a repeat of the latest gets the
-// reply that it got before, and the rest are refused.
-spec fn is_obeyed(order: Order, reply: Reply, earlier: Dispatcher, later: Dispatcher) -> Bool {
-  if is_in_turn(order, earlier) {
-    is_settled(order.action, reply, earlier.truck, later.truck)
-      and is_latest(order, later)
-      and later.next_number(order.caller) == order.number + 1
-      and later.receipts.size >= earlier.receipts.size
-      and is_acknowledged(order, reply, later)
-      and every other: Text {
-        other == order.caller or later.receipts.get(other) == earlier.receipts.get(other)
-      }
-  } else if is_latest(order, earlier) {
-    identical(later, earlier) and is_acknowledged(order, reply, earlier)
-  } else {
-    identical(later, earlier)
-      and reply is :refused(refused)
-      and (refused.caller, refused.number) == (order.caller, order.number)
-      and refused.next_number == earlier.next_number(order.caller)
-  }
-}
-
-// Whether this is a caller's next order, and there's room for the caller.
-spec fn is_in_turn(order: Order, dispatcher: Dispatcher) -> Bool {
-  order.number == dispatcher.next_number(order.caller)
-    and (order.number > 1 or dispatcher.receipts.size < max_callers)
-}
-
-spec fn is_due(order: Order, dispatcher: Dispatcher) -> Bool {
-  is_in_turn(order, dispatcher) and is_possible(order.action, dispatcher.truck)
-}
-
-spec fn is_settled(action: Action, reply: Reply, earlier: Truck, later: Truck) -> Bool {
-  if is_possible(action, earlier) {
-    reply is :done(_) and is_carried_out(action, earlier, later)
-  } else {
-    reply is :refused(_) and identical(later, earlier)
-  }
-}
-
-spec fn is_latest(order: Order, dispatcher: Dispatcher) -> Bool {
-  dispatcher.receipts.get(order.caller) is some(receipt)
-    and receipt.number == order.number
-    and receipt.action == order.action
-}
-
-spec fn is_acknowledged(order: Order, reply: Reply, dispatcher: Dispatcher) -> Bool {
-  receipt = dispatcher.receipts.get(order.caller) else return false
-  (caller, number) = (order.caller, order.number)
-  match receipt.outcome {
-    :done(status) => reply == :done(Done { caller, number, status })
-    :refused(refusal) => {
-      reason = Reason.truck(refusal)
-      reply == :refused(Refused { caller, number, reason, next_number: number + 1 })
-    }
-  }
-}
-
-fn Dispatcher.obey(edit self, order: Order) -> Reply {
+// A copy of a caller's latest order is answered from its receipt. The caller's next order goes to
+// the truck, and gets a receipt whether or not the truck can do it. Any other order is refused.
+fn Dispatcher.answer_order(edit self, order: Order) -> Reply {
   claim is_same_trip(old @truck, @truck)
-  claim is_obeyed(order, result, old self, self)
-  claim if is_due(order, old self) { result is :done(reply) and reply.status == Status.of(@truck) }
+  claim is_rightly_answered(order, result, old self, self)
+  claim if is_in_turn_and_possible(order, old self) {
+    result is :done(reply) and reply.status == Status.of(@truck)
+  }
 
   if @receipts.get(order.caller) is some(receipt) and receipt.number == order.number {
     if receipt.action != order.action { return @refuse(order, :dispatcher(:number_reused)) }
-    return @acknowledge(order, receipt.outcome)
+    return @reply_for(order, receipt.outcome)
   }
 
   if order.number != @next_number(order.caller) {
@@ -202,38 +144,12 @@ fn Dispatcher.obey(edit self, order: Order) -> Reply {
 
   outcome = attempt(edit @truck, order.action)
   @receipts[order.caller] = Receipt { number: order.number, action: order.action, outcome }
-  @acknowledge(order, outcome)
+  @reply_for(order, outcome)
 }
 
 fn attempt(edit truck: Truck, action: Action) -> Outcome {
   carry_out(edit truck, action) catch e { return :refused(e) }
   :done(Status.of(truck))
-}
-
-spec fn is_possible(action: Action, truck: Truck) -> Bool {
-  match action {
-    :drive(_, distance_m) => distance_m <= truck.left_m()
-    :refill(salt_g, brine_ml) => can_refill(truck, salt_g, brine_ml)
-    :back(meter) => can_go_back(truck, meter)
-    :stop | :burst(_) | :set_blockage(_) => true
-  }
-}
-
-// Whether the truck did just what was ordered, once.
-spec fn is_carried_out(action: Action, earlier: Truck, later: Truck) -> Bool {
-  match action {
-    :drive(kmh, distance_m) => {
-      has_driven(earlier, later, kmh, distance_m)
-        and is_forecast_kept(earlier, later, kmh)
-        and has_kept_to_flow(earlier, later, kmh, distance_m)
-        and has_kept_to_belt(earlier, later, kmh)
-    }
-    :stop => has_stopped(earlier, later)
-    :burst(distance_m) => has_begun_burst(earlier, later, distance_m)
-    :set_blockage(blockage) => has_set_blockage(earlier, later, blockage)
-    :refill(salt_g, brine_ml) => has_refilled(earlier, later, salt_g, brine_ml)
-    :back(meter) => has_gone_back(earlier, later, meter)
-  }
 }
 
 fn carry_out(edit truck: Truck, action: Action) fails Refusal {
@@ -252,7 +168,7 @@ fn carry_out(edit truck: Truck, action: Action) fails Refusal {
   }
 }
 
-fn Dispatcher.acknowledge(self, order: Order, outcome: Outcome) -> Reply {
+fn Dispatcher.reply_for(self, order: Order, outcome: Outcome) -> Reply {
   match outcome {
     :done(status) => :done(Done { caller: order.caller, number: order.number, status })
     :refused(refusal) => @refuse(order, :truck(refusal))
@@ -262,4 +178,8 @@ fn Dispatcher.acknowledge(self, order: Order, outcome: Outcome) -> Reply {
 fn Dispatcher.refuse(self, order: Order, reason: Reason) -> Reply {
   next_number = @next_number(order.caller)
   :refused(Refused { caller: order.caller, number: order.number, reason, next_number })
+}
+
+fn Dispatcher.next_number(self, caller: Str) -> Int {
+  if @receipts.get(caller) is some(receipt) { receipt.number + 1 } else { 1 }
 }

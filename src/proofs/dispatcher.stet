@@ -18,7 +18,7 @@ pub fn is_done_once(
 
   for other in between {
     invariant server.next_number(order.caller) > order.number + 1
-      or (is_latest(order, server) and is_acknowledged(order, first, server))
+      or (is_latest(order, server) and matches_receipt(order, first, server))
 
     _ = server.answer(other)
   }
