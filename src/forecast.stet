@@ -27,8 +27,8 @@ pub data Forecast is Json {
 
 pub fn Forecast.of(truck: Truck, kmh: Speed) -> Forecast {
   claim result.kmh == kmh
-  claim result.salt_needed_g == still_needed(truck, kmh).salt_g
-  claim result.brine_needed_ml == still_needed(truck, kmh).brine_ml
+  claim result.salt_needed_g == still_needed(truck, kmh).salt_needed_g
+  claim result.brine_needed_ml == still_needed(truck, kmh).brine_needed_ml
 
   // A load will last if there's enough for the road ahead, and there has been since its refill.
   claim result.salt_will_last
@@ -43,25 +43,25 @@ pub fn Forecast.of(truck: Truck, kmh: Speed) -> Forecast {
     promised.salt_g_per_brine_ml * 100 * truck.brine_left_ml >= least_cg
   }
 
-  needs = needs_to_finish(truck, kmh)
+  Needs { salt_needed_g, brine_needed_ml } = needs_to_finish(truck, kmh)
   Forecast {
     kmh,
-    salt_needed_g: needs.salt_g,
-    brine_needed_ml: needs.brine_ml,
-    salt_will_last: truck.salt_left_g >= needs.salt_g and not truck.has_salt_run_short,
-    brine_will_last: truck.brine_left_ml >= needs.brine_ml and not truck.has_brine_run_short,
+    salt_needed_g,
+    brine_needed_ml,
+    salt_will_last: truck.salt_left_g >= salt_needed_g and not truck.has_salt_run_short,
+    brine_will_last: truck.brine_left_ml >= brine_needed_ml and not truck.has_brine_run_short,
   }
 }
 
-data Needs { salt_g: Int, brine_ml: Int }
+// A Forecast's two amounts, from some meter to the end of the route.
+data Needs { salt_needed_g: Int, brine_needed_ml: Int }
 
 // Supposes that the truck keeps this speed, with a clear chute and no new burst. A meter where the
 // belt would fall short counts for all that it needs, so driving too fast can't flatter the load.
 // One that's already treated counts for nothing, though the belt runs on over it.
 fn needs_to_finish(truck: Truck, kmh: Speed) -> Needs {
-  claim 100 * result.salt_g >= least_salt_cg(truck.route, truck.record, truck.position)
-  claim result.salt_g == still_needed(truck, kmh).salt_g
-  claim result.brine_ml == still_needed(truck, kmh).brine_ml
+  claim 100 * result.salt_needed_g >= least_salt_cg(truck.route, truck.record, truck.position)
+  claim result == still_needed(truck, kmh)
 
   var feed: Feed = truck.feed, salt_g = 0, brine_ml = 0
   for index, leg in truck.route.legs {
@@ -81,10 +81,8 @@ fn needs_to_finish(truck: Truck, kmh: Speed) -> Needs {
     }
   }
 
-  Needs { salt_g, brine_ml }
+  Needs { salt_needed_g: salt_g, brine_needed_ml: brine_ml }
 }
-
-pub spec data Amounts { salt_g: Int, brine_ml: Int }
 
 // What the trial run uses from a meter to the end of the route, if the belt comes to it at `feed`.
 spec fn trial_run(
@@ -94,31 +92,34 @@ spec fn trial_run(
   kmh: Speed,
   from: Int,
   feed: Feed,
-) -> Amounts {
+) -> Needs {
   decreases route.length_m - from
-  claim 0 <= result.salt_g <= promised.salt_g_per_brine_ml * result.brine_ml
-  claim from < 0 or 100 * result.salt_g >= least_salt_cg(route, record, from)
+  claim 0 <= result.salt_needed_g <= promised.salt_g_per_brine_ml * result.brine_needed_ml
+  claim from < 0 or 100 * result.salt_needed_g >= least_salt_cg(route, record, from)
 
-  if not (0 <= from < route.length_m) { return Amounts { salt_g: 0, brine_ml: 0 } }
+  if not (0 <= from < route.length_m) { return Needs { salt_needed_g: 0, brine_needed_ml: 0 } }
   index = route.index_at(from)
   next = machine.next_feed(feed, control.belt_setting(route, index, from, burst_end, kmh), kmh)
   rest = trial_run(route, record, burst_end, kmh, from + 1, next)
   if record.is_treated(from) { return rest }
 
   used_g = max(machine.dose(next, kmh), route.legs[index].stretch.need_g())
-  Amounts { salt_g: used_g + rest.salt_g, brine_ml: machine.brine_for(used_g) + rest.brine_ml }
+  Needs {
+    salt_needed_g: used_g + rest.salt_needed_g,
+    brine_needed_ml: machine.brine_for(used_g) + rest.brine_needed_ml,
+  }
 }
 
-pub spec fn still_needed(truck: Truck, kmh: Speed) -> Amounts {
+spec fn still_needed(truck: Truck, kmh: Speed) -> Needs {
   trial_run(truck.route, truck.record, truck.burst_end, kmh, truck.position, truck.feed)
 }
 
 spec fn has_enough_salt(truck: Truck, kmh: Speed) -> Bool {
-  truck.salt_left_g >= still_needed(truck, kmh).salt_g
+  truck.salt_left_g >= still_needed(truck, kmh).salt_needed_g
 }
 
 spec fn has_enough_brine(truck: Truck, kmh: Speed) -> Bool {
-  truck.brine_left_ml >= still_needed(truck, kmh).brine_ml
+  truck.brine_left_ml >= still_needed(truck, kmh).brine_needed_ml
 }
 
 // A load that was enough for this speed still is, and didn't run short on the meters in between.
@@ -136,7 +137,7 @@ spec fn has_brine_lasted(earlier: Truck, later: Truck, kmh: Speed) -> Bool {
 }
 
 // The least salt that could treat what's untreated from a meter on, in hundredths of a gram.
-pub spec fn least_salt_cg(route: Route, record: Record, from: Int) -> Int {
+spec fn least_salt_cg(route: Route, record: Record, from: Int) -> Int {
   range_list(from, route.length_m).sum(at => least_for_meter_cg(route, record, at))
 }
 

@@ -13,24 +13,24 @@ fn needs_of(truck: Truck) -> Needs { needs_to_finish(truck, supposed_kmh(truck))
 
 test "on an even road, each meter that's left needs the same" {
   var truck = truck_on([road(1_000)], plenty, plenty)
-  expect needs_of(truck) == Needs { salt_g: 140_000, brine_ml: 47_000 }
+  expect needs_of(truck) == Needs { salt_needed_g: 140_000, brine_needed_ml: 47_000 }
   truck.drive(36, 900)
-  expect needs_of(truck) == Needs { salt_g: 14_000, brine_ml: 4_700 }
+  expect needs_of(truck) == Needs { salt_needed_g: 14_000, brine_needed_ml: 4_700 }
   truck.drive(36, 100)
-  expect needs_of(truck) == Needs { salt_g: 0, brine_ml: 0 }
+  expect needs_of(truck) == Needs { salt_needed_g: 0, brine_needed_ml: 0 }
 }
 
 test "neither a blockage nor driving too fast makes the road seem to need less" {
   var truck = truck_on([road(1_000)], plenty, plenty)
   truck.set_blockage(each(0, 100))
   truck.drive(each(36, 200), 900)
-  expect needs_of(truck).salt_g == 14_000
+  expect needs_of(truck).salt_needed_g == 14_000
 }
 
 test "salt that's spread ahead of a heavier stretch and after it is counted" {
   var truck = truck_on([road(200), road(100, 900, 20), road(100)], plenty, plenty)
   truck.drive(36, 100)
-  expect needs_of(truck).salt_g == 200 * 140 + 100 * 180 + 2 * (10 + 20 + 30)
+  expect needs_of(truck).salt_needed_g == 200 * 140 + 100 * 180 + 2 * (10 + 20 + 30)
 }
 
 test "the forecast is exactly what a truck at a steady, safe speed goes on to use" (
@@ -45,15 +45,15 @@ test "the forecast is exactly what a truck at a steady, safe speed goes on to us
   needs = needs_of(truck)
   before = copy truck.record
   truck.drive(kmh, truck.left_m())
-  expect truck.record.salt_g - before.salt_g == needs.salt_g
-  expect truck.record.brine_ml - before.brine_ml == needs.brine_ml
+  expect truck.record.salt_g - before.salt_g == needs.salt_needed_g
+  expect truck.record.brine_ml - before.brine_ml == needs.brine_needed_ml
 }
 
 test "a truck that's standing is expected to go on at 40 km/h" {
   var truck = truck_on([road(100), road(100, 900, 20)], plenty, plenty)
   standing = needs_of(truck)
   truck.drive(40, 200)
-  expect standing.salt_g == truck.record.meters.sum(meter => max(Int(meter.salt_g), 140))
+  expect standing.salt_needed_g == truck.record.meters.sum(meter => max(Int(meter.salt_g), 140))
 }
 
 test "after going back, only the untreated meters ahead of the truck are counted" {
@@ -65,7 +65,7 @@ test "after going back, only the untreated meters ahead of the truck are counted
 
   truck.go_back(15)
   truck.drive(9, 1)
-  expect needs_of(truck) == Needs { salt_g: (4 + 20 + 20) * 140, brine_ml: 44 * 47 }
+  expect needs_of(truck) == Needs { salt_needed_g: (4 + 20 + 20) * 140, brine_needed_ml: 44 * 47 }
 }
 
 test "on a second pass too, the forecast is exactly what a steady, safe speed goes on to use" (
@@ -87,8 +87,8 @@ test "on a second pass too, the forecast is exactly what a steady, safe speed go
   needs = needs_of(truck)
   before = copy truck.record
   truck.drive(kmh, truck.left_m())
-  expect truck.record.salt_g - before.salt_g == needs.salt_g
-  expect truck.record.brine_ml - before.brine_ml == needs.brine_ml
+  expect truck.record.salt_g - before.salt_g == needs.salt_needed_g
+  expect truck.record.brine_ml - before.brine_ml == needs.brine_needed_ml
 }
 
 test "a forecast for another speed starts from the belt as it is now" {

@@ -1,8 +1,7 @@
 // The state of the trip, as callers see it.
 import json { Json }
-import ./forecast { Forecast, least_salt_cg, still_needed, supposed_kmh }
-import ./promised
-import ./truck { Truck, had_brine, had_salt }
+import ./forecast { Forecast, supposed_kmh }
+import ./truck { Truck }
 
 pub data Status is Json {
   route_m: Int,
@@ -45,22 +44,14 @@ pub fn Status.of(truck: Truck) -> Status {
   claim result.tolerance_percent == truck.tolerance
   claim result.pass == truck.pass and result.position_m == truck.position
   claim result.kmh == (truck.kmh else 0)
-  claim result.salt_needed_g == still_needed(truck, supposed_kmh(truck)).salt_g
-  claim result.brine_needed_ml == still_needed(truck, supposed_kmh(truck)).brine_ml
 
-  // A load will last if there's enough for the road ahead, and there has been since its refill.
-  claim result.salt_will_last
-    == (result.salt_left_g >= result.salt_needed_g
-      and had_salt(truck.record.log[truck.salt_added_at..]))
-  claim result.brine_will_last
-    == (result.brine_left_ml >= result.brine_needed_ml
-      and had_brine(truck.record.log[truck.brine_added_at..]))
-
-  // Whatever the trial run makes of it, the load isn't said to last if the road asks for more.
-  spec least_cg = least_salt_cg(truck.route, truck.record, truck.position)
-  claim if result.salt_will_last { 100 * truck.salt_left_g >= least_cg }
-  claim if result.brine_will_last {
-    promised.salt_g_per_brine_ml * 100 * truck.brine_left_ml >= least_cg
+  // Its four answers are a forecast's, so all that Forecast.of claims holds of them too.
+  claim Forecast.of(truck, supposed_kmh(truck)) == Forecast {
+    kmh: supposed_kmh(truck),
+    salt_needed_g: result.salt_needed_g,
+    brine_needed_ml: result.brine_needed_ml,
+    salt_will_last: result.salt_will_last,
+    brine_will_last: result.brine_will_last,
   }
 
   outlook = Forecast.of(truck, supposed_kmh(truck))

@@ -13,10 +13,10 @@ pub proof fn slower_start_needs_no_more(
 ) {
   require slower <= faster
   decreases route.length_m - from
-  claim trial_run(route, record, burst_end, kmh, from, slower).salt_g
-    <= trial_run(route, record, burst_end, kmh, from, faster).salt_g
-  claim trial_run(route, record, burst_end, kmh, from, slower).brine_ml
-    <= trial_run(route, record, burst_end, kmh, from, faster).brine_ml
+  claim trial_run(route, record, burst_end, kmh, from, slower).salt_needed_g
+    <= trial_run(route, record, burst_end, kmh, from, faster).salt_needed_g
+  claim trial_run(route, record, burst_end, kmh, from, slower).brine_needed_ml
+    <= trial_run(route, record, burst_end, kmh, from, faster).brine_needed_ml
 
   if 0 <= from < route.length_m {
     setting = control.belt_setting(route, route.index_at(from), from, burst_end, kmh)
@@ -65,5 +65,6 @@ spec fn is_partway(
 ) -> Bool {
   rest = trial_run(truck.route, truck.record, truck.burst_end, kmh, meter, feed)
   whole = still_needed(truck, kmh)
-  salt_g + rest.salt_g == whole.salt_g and brine_ml + rest.brine_ml == whole.brine_ml
+  salt_g + rest.salt_needed_g == whole.salt_needed_g
+    and brine_ml + rest.brine_needed_ml == whole.brine_needed_ml
 }
