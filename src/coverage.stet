@@ -4,7 +4,7 @@ part proofs/coverage
 import json { Json }
 import ./judge { counts_as_treated, is_fairly_judged }
 import ./machine { Speed }
-import ./record { Cause, Meter, Tally, Verdict, salt_spread_g }
+import ./record { Cause, Entry, Tally, Verdict, salt_spread_g }
 import ./route { Leg, Distance, Position, StretchNumber }
 import ./truck { Truck, belt_stays_on_course, feed_at, is_on_course, is_ready_for }
 
@@ -60,9 +60,9 @@ spec fn is_true_report(report: StretchReport, truck: Truck) -> Bool {
   driven = truck.record.meters[min(leg.start, driven_m)..min(leg.end, driven_m)]
   report.name == leg.stretch.name
     and (report.from_m, report.to_m) == (leg.start, leg.end)
-    and report.treated_m == driven.count(meter => meter.verdict() is :treated)
-    and report.undertreated_m == driven.count(meter => meter.verdict() is :undertreated)
-    and report.skipped_m == driven.count(meter => meter.verdict() is :skipped)
+    and report.treated_m == driven.count(entry => entry.verdict() is :treated)
+    and report.undertreated_m == driven.count(entry => entry.verdict() is :undertreated)
+    and report.skipped_m == driven.count(entry => entry.verdict() is :skipped)
     and report.salt_g == salt_spread_g(truck.record.log, leg.start, leg.end)
     and report.max_kmh == machine.max_kmh(leg.stretch)
     and is_true_state(report.state, truck, leg)
@@ -119,11 +119,11 @@ fn report_on(truck: Truck, number: StretchNumber) -> StretchReport {
   }
 }
 
-fn state_of(driven: [Meter], length_m: Int) -> State {
+fn state_of(driven: [Entry], length_m: Int) -> State {
   if driven.is_empty() { return :ahead }
   if driven.size < length_m { return :underway }
-  if driven.all(meter => meter.verdict() is :treated) { return :treated }
-  if driven.all(meter => meter.verdict() is :skipped) { :skipped } else { :undertreated }
+  if driven.all(entry => entry.verdict() is :treated) { return :treated }
+  if driven.all(entry => entry.verdict() is :skipped) { :skipped } else { :undertreated }
 }
 
 // A run of meters in one stretch that went untreated in the same way.
@@ -193,11 +193,11 @@ spec fn is_true_gap(gap: Gap, truck: Truck) -> Bool {
     and every at in gap.from_m..gap.to_m { is_described(meters[at], gap) }
 }
 
-spec fn is_described(meter: Meter, gap: Gap) -> Bool {
-  meter.verdict() == gap.verdict and meter.cause == gap.cause
+spec fn is_described(entry: Entry, gap: Gap) -> Bool {
+  entry.verdict() == gap.verdict and entry.cause == gap.cause
 }
 
-spec fn is_complete(listed: [Gap], meters: [Meter], from: Int, to: Int) -> Bool {
+spec fn is_complete(listed: [Gap], meters: [Entry], from: Int, to: Int) -> Bool {
   every at in max(from, 0)..min(to, meters.size) {
     meters[at].verdict() is :treated or any gap in listed { gap.from_m <= at < gap.to_m }
   }

@@ -62,8 +62,8 @@ test "a gap ends where its verdict, its cause or its stretch does" {
 
 test "gaps come in pages" {
   var truck = truck_on([road(100)])
-  for meter in 0..80 {
-    truck.set_blockage(if meter % 2 == 0 { 100 } else { 0 })
+  for at in 0..80 {
+    truck.set_blockage(if at % 2 == 0 { 100 } else { 0 })
     truck.drive(9, 1)
   }
 
@@ -111,8 +111,8 @@ test "going back to where a gap says treats all of it, and a meter later wouldn'
   expect 0 < back_to_m <= from_m
 
   mended = driven_again(trip.server.truck, back_to_m, each(max_kmh, min(asked_kmh, max_kmh)))
-  expect mended.record.meters[from_m..].all(meter => {
-    meter.verdict() is :treated and meter.salt_g >= stretch.need_g()
+  expect mended.record.meters[from_m..].all(entry => {
+    entry.verdict() is :treated and entry.salt_g >= stretch.need_g()
   })
 
   if back_to_m < from_m {

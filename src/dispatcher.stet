@@ -164,7 +164,7 @@ fn carry_out(edit truck: Truck, action: Action) fails Refusal {
     :burst(distance_m) => truck.burst(distance_m)
     :set_blockage(blockage) => truck.set_blockage(blockage)
     :refill(salt_g, brine_ml) => truck.refill(salt_g, brine_ml)
-    :back(meter) => truck.go_back(meter)
+    :back(at) => truck.go_back(at)
   }
 }
 

@@ -68,12 +68,12 @@ fn needs_to_finish(truck: Truck, kmh: Speed) -> Needs {
     invariant is_partway(truck, kmh, first_meter_left(truck, index), feed, salt_g, brine_ml)
 
     need_g = leg.stretch.need_g()
-    for meter in max(leg.start, truck.position)..leg.end {
-      invariant is_partway(truck, kmh, meter, feed, salt_g, brine_ml)
+    for at in max(leg.start, truck.position)..leg.end {
+      invariant is_partway(truck, kmh, at, feed, salt_g, brine_ml)
 
-      setting = control.belt_setting(truck.route, index, meter, truck.burst_end, kmh)
+      setting = control.belt_setting(truck.route, index, at, truck.burst_end, kmh)
       feed = machine.next_feed(feed, setting, kmh)
-      if truck.record.is_treated(meter) { continue }
+      if truck.record.is_treated(at) { continue }
 
       used_g = max(machine.dose(feed, kmh), need_g)
       salt_g += used_g

@@ -53,7 +53,7 @@ test "a truck that's standing is expected to go on at 40 km/h" {
   var truck = truck_on([road(100), road(100, 900, 20)], plenty, plenty)
   standing = needs_of(truck)
   truck.drive(40, 200)
-  expect standing.salt_needed_g == truck.record.meters.sum(meter => max(Int(meter.salt_g), 140))
+  expect standing.salt_needed_g == truck.record.meters.sum(entry => max(Int(entry.salt_g), 140))
 }
 
 test "after going back, only the untreated meters ahead of the truck are counted" {
@@ -257,6 +257,6 @@ test "just the load that a forecast asks for lasts at its speed, whatever the tr
   take_steps(edit trip, later.filter_map(step => as_foreseen(step, kmh)))
   _ = trip.after("drive {kmh} {trip.server.truck.left_m()}")
   log = trip.server.truck.record.log
-  expect log.all(meter => meter.cause != :hopper_empty)
-  expect log.all(meter => 3 * Int(meter.brine_ml) >= meter.salt_g)
+  expect log.all(entry => entry.cause != :hopper_empty)
+  expect log.all(entry => 3 * Int(entry.brine_ml) >= entry.salt_g)
 }

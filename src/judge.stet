@@ -1,7 +1,7 @@
 // How one pass over one meter is judged: whether it treated the meter, and if not, why.
 import ./machine { Blockage, Dose, Speed, is_too_fast_for_belt, max_feed }
 import ./promised
-import ./record { Cause, Meter }
+import ./record { Cause, Entry }
 import ./route { Stretch, Width }
 
 // How far a meter's salt may fall short of what it needs and still be enough, in percent.
@@ -35,56 +35,56 @@ pub fn cause_of(delivery: Delivery, stretch: Stretch, tolerance: Tolerance) -> C
 // The `has_right_` one states the rule exactly. The `has_harmless_` one says what a driver must
 // never be told, without looking at the rule, so it would catch a mistake in the rule itself.
 
-// The three that can be told from the record alone, and so hold of the whole log. The fourth,
+// The three that can be told from an entry alone, and so hold of the whole log. The fourth,
 // `has_right_cause`, needs the hopper and the chute as they were, so it's claimed of each meter as
 // it's driven.
-pub spec fn is_fairly_judged(meter: Meter, stretch: Stretch, tolerance: Tolerance) -> Bool {
-  has_right_verdict(meter, stretch, tolerance)
-    and has_harmless_verdict(meter, stretch)
-    and has_harmless_cause(meter, stretch, tolerance)
+pub spec fn is_fairly_judged(entry: Entry, stretch: Stretch, tolerance: Tolerance) -> Bool {
+  has_right_verdict(entry, stretch, tolerance)
+    and has_harmless_verdict(entry, stretch)
+    and has_harmless_cause(entry, stretch, tolerance)
 }
 
-spec fn has_right_verdict(meter: Meter, stretch: Stretch, tolerance: Tolerance) -> Bool {
-  (meter.verdict() is :treated) == counts_as_treated(meter, stretch, tolerance)
-    and (meter.verdict() is :skipped) == (meter.salt_g == 0)
+spec fn has_right_verdict(entry: Entry, stretch: Stretch, tolerance: Tolerance) -> Bool {
+  (entry.verdict() is :treated) == counts_as_treated(entry, stretch, tolerance)
+    and (entry.verdict() is :skipped) == (entry.salt_g == 0)
 }
 
-pub spec fn counts_as_treated(meter: Meter, stretch: Stretch, tolerance: Tolerance) -> Bool {
-  got_enough_salt(meter, stretch, tolerance)
-    and meter.width_cm == stretch.width_cm
-    and not is_too_fast_for_belt(stretch, meter.kmh)
+pub spec fn counts_as_treated(entry: Entry, stretch: Stretch, tolerance: Tolerance) -> Bool {
+  got_enough_salt(entry, stretch, tolerance)
+    and entry.width_cm == stretch.width_cm
+    and not is_too_fast_for_belt(stretch, entry.kmh)
 }
 
-spec fn got_enough_salt(meter: Meter, stretch: Stretch, tolerance: Tolerance) -> Bool {
-  100 * meter.salt_g >= (100 - tolerance) * stretch.need_g()
+spec fn got_enough_salt(entry: Entry, stretch: Stretch, tolerance: Tolerance) -> Bool {
+  100 * entry.salt_g >= (100 - tolerance) * stretch.need_g()
 }
 
 // No tolerance hides a meter that lacks over a fifth of the route's weight, or sends a truck back
 // for one that got all of it across the full width.
-spec fn has_harmless_verdict(meter: Meter, stretch: Stretch) -> Bool {
+spec fn has_harmless_verdict(entry: Entry, stretch: Stretch) -> Bool {
   asked_cg = stretch.width_cm * stretch.salt_g_per_m2  // in hundredths of a gram
-  if meter.verdict() is :treated {
-    5 * 100 * meter.salt_g >= 4 * asked_cg
+  if entry.verdict() is :treated {
+    5 * 100 * entry.salt_g >= 4 * asked_cg
   } else {
-    100 * meter.salt_g < asked_cg or meter.width_cm < stretch.width_cm
+    100 * entry.salt_g < asked_cg or entry.width_cm < stretch.width_cm
   }
 }
 
 // The cause was true of the truck that came to the meter, and no cause that comes before it was.
 pub spec fn has_right_cause(
-  meter: Meter,
+  entry: Entry,
   stretch: Stretch,
   tolerance: Tolerance,
   hopper_g: Int,
   blockage: Blockage,
 ) -> Bool {
-  has_enough = got_enough_salt(meter, stretch, tolerance)
-  is_narrow = meter.width_cm < stretch.width_cm
+  has_enough = got_enough_salt(entry, stretch, tolerance)
+  is_narrow = entry.width_cm < stretch.width_cm
   is_empty = hopper_g < stretch.need_g()
   is_blocked = blockage > 0
-  is_too_fast = is_too_fast_for_belt(stretch, meter.kmh)
+  is_too_fast = is_too_fast_for_belt(stretch, entry.kmh)
 
-  cause = meter.cause else return has_enough and not is_too_fast and meter.salt_g <= hopper_g
+  cause = entry.cause else return has_enough and not is_too_fast and entry.salt_g <= hopper_g
   match cause {
     :hopper_empty => not has_enough and is_empty
     :blocked => not has_enough and not is_empty and is_blocked
@@ -99,12 +99,12 @@ pub spec fn has_right_cause(
 // A cause never sends a driver to mend what wasn't wrong. More salt is no help to a meter that got
 // enough, so the hopper, the chute and the belt's lag are blamed only for one that didn't. And
 // the truck is too fast for the spinner only where some speed would do.
-spec fn has_harmless_cause(meter: Meter, stretch: Stretch, tolerance: Tolerance) -> Bool {
-  cause = meter.cause else return true
+spec fn has_harmless_cause(entry: Entry, stretch: Stretch, tolerance: Tolerance) -> Bool {
+  cause = entry.cause else return true
   match cause {
-    :hopper_empty | :blocked | :belt_lagging => not got_enough_salt(meter, stretch, tolerance)
-    :too_fast_for_belt => is_too_fast_for_belt(stretch, meter.kmh)
-    :too_fast_for_spinner => meter.width_cm < stretch.width_cm and machine.max_kmh(stretch) > 0
+    :hopper_empty | :blocked | :belt_lagging => not got_enough_salt(entry, stretch, tolerance)
+    :too_fast_for_belt => is_too_fast_for_belt(stretch, entry.kmh)
+    :too_fast_for_spinner => entry.width_cm < stretch.width_cm and machine.max_kmh(stretch) > 0
     :too_wide_for_spinner => machine.max_kmh(stretch) == 0
   }
 }

@@ -191,7 +191,7 @@ fn Model.attempt(edit self, action: Action) -> Refusal? {
     :block(percent) => @blocked = percent
     :refill(_, _) if @kmh > 0 => return :moving
     :refill(salt_g, brine_ml) => @refill(salt_g, brine_ml)
-    :back(meter) if meter >= @at => return :not_behind
+    :back(at) if at >= @at => return :not_behind
     :back(_) if @pass == 10 => return :too_many_passes
     :back(at) => self = Model { ..self, pass: @pass + 1, at, kmh: 0, feed: 0, rpm: 0, burst_m: 0 }
   }
@@ -345,14 +345,14 @@ fn Model.back_to(self, from_m: Int) -> Int {
   0
 }
 
-fn Model.history(self, meter: Int) -> History {
-  place = @places.get(meter) else return History { meter, passes: [] }
+fn Model.history(self, at: Int) -> History {
+  place = @places.get(at) else return History { meter: at, passes: [] }
   passes = place.marks.map(mark => {
     Mark { pass, kmh, salt_g, verdict, cause, .. } = mark
     PassReport { pass, kmh, salt_g, verdict, cause }
   })
 
-  History { meter, passes }
+  History { meter: at, passes }
 }
 
 fn Order.line(self) -> Text {
@@ -363,7 +363,7 @@ fn Order.line(self) -> Text {
     :block(0) => "clear"
     :block(percent) => "block {percent}"
     :refill(salt_g, brine_ml) => "refill {salt_g} {brine_ml}"
-    :back(meter) => "back {meter}"
+    :back(at) => "back {at}"
   }
 
   "{@caller.name} {@number} {action}"
@@ -407,9 +407,7 @@ fn compare(
 
   expect trip.stretches() == model.stretches()
   expect trip.gaps() == model.gaps()
-  for meter in 0..=best_marks(model.places).size {
-    expect trip.history(meter) == model.history(meter)
-  }
+  for at in 0..=best_marks(model.places).size { expect trip.history(at) == model.history(at) }
 
   model
 }

@@ -30,7 +30,7 @@ pub Cause is Json
 
 // What one pass did to the meter that begins at `at`. `cause` is none if it treated it. The fields
 // are narrow since a trip can log ten million of these.
-pub data Meter {
+pub data Entry {
   at: u32,
   pass: u8,
   kmh: u8,
@@ -40,31 +40,31 @@ pub data Meter {
   cause: Cause?,
 }
 
-pub fn Meter.verdict(self) -> Verdict {
+pub fn Entry.verdict(self) -> Verdict {
   if @cause is none { :treated } else if @salt_g > 0 { :undertreated } else { :skipped }
 }
 
 // Whether this was recorded before a pass came to a meter.
-pub spec fn Meter.is_before(self, pass: Int, at: Int) -> Bool {
+pub spec fn Entry.is_before(self, pass: Int, at: Int) -> Bool {
   @pass < pass or (@pass == pass and @at < at)
 }
 
 // How many meters have each verdict.
 pub data Tally { treated_m: Size = 0, undertreated_m: Size = 0, skipped_m: Size = 0 }
 
-pub spec fn is_tally_of(tally: Tally, meters: [Meter]) -> Bool {
-  tally.treated_m == meters.count(meter => meter.verdict() is :treated)
-    and tally.undertreated_m == meters.count(meter => meter.verdict() is :undertreated)
-    and tally.skipped_m == meters.count(meter => meter.verdict() is :skipped)
-    and tally.treated_m + tally.undertreated_m + tally.skipped_m == meters.size
+pub spec fn is_tally_of(tally: Tally, entries: [Entry]) -> Bool {
+  tally.treated_m == entries.count(entry => entry.verdict() is :treated)
+    and tally.undertreated_m == entries.count(entry => entry.verdict() is :undertreated)
+    and tally.skipped_m == entries.count(entry => entry.verdict() is :skipped)
+    and tally.treated_m + tally.undertreated_m + tally.skipped_m == entries.size
 }
 
-pub fn Tally.of(meters: [Meter]) -> Tally {
-  require meters.size <= max_route_m
-  claim is_tally_of(result, meters)
+pub fn Tally.of(entries: [Entry]) -> Tally {
+  require entries.size <= max_route_m
+  claim is_tally_of(result, entries)
 
   var tally = Tally {}
-  for meter in meters { tally.add(meter.verdict()) }
+  for entry in entries { tally.add(entry.verdict()) }
 
   tally
 }
@@ -84,8 +84,8 @@ type LoggedGrams = Int where 0 <= it <= max_log_size * 65_535
 
 // The log has all that was recorded, oldest first, and the other fields follow from it.
 pub type Record {
-  pub readonly log: List<Meter> = [],
-  pub readonly meters: List<Meter> = [],  // each meter's best pass, for all the road reached
+  pub readonly log: List<Entry> = [],
+  pub readonly meters: List<Entry> = [],  // each meter's best entry, for all the road reached
   pub readonly tally: Tally = Tally {},
   pub readonly salt_g: Size = 0,
   pub readonly brine_ml: Size = 0,
@@ -102,25 +102,25 @@ pub type Record {
   }
 
   claim every at, best in @meters { best.at == at and @log.has(best) }
-  claim every meter in @log {
-    meter.at < @meters.size and is_no_better(meter, @meters[meter.at])
+  claim every entry in @log {
+    entry.at < @meters.size and is_no_better(entry, @meters[entry.at])
   }
   claim is_tally_of(@tally, @meters)
 
-  claim @salt_g == @log.sum(meter => meter.salt_g)
-  claim @brine_ml == @log.sum(meter => meter.brine_ml)
+  claim @salt_g == @log.sum(entry => entry.salt_g)
+  claim @brine_ml == @log.sum(entry => entry.brine_ml)
   claim @salt_by_meter_g.size == @meters.size
   claim every at, salt_g in @salt_by_meter_g { salt_g == salt_spread_g(@log, at, at + 1) }
 
 // Treated beats undertreated, which beats skipped. Between equals, the later pass stands.
-pub spec fn is_no_better(meter: Meter, best: Meter) -> Bool {
-  if meter.verdict() == best.verdict() { return meter.pass <= best.pass }
-  best.verdict() is :treated or meter.verdict() is :skipped
+pub spec fn is_no_better(entry: Entry, best: Entry) -> Bool {
+  if entry.verdict() == best.verdict() { return entry.pass <= best.pass }
+  best.verdict() is :treated or entry.verdict() is :skipped
 }
 
 // The salt that all passes have put on the meters from `from` up to, but not including, `to`.
-pub spec fn salt_spread_g(log: [Meter], from: Int, to: Int) -> Int {
-  log.sum(meter => if from <= meter.at < to { meter.salt_g } else { 0 })
+pub spec fn salt_spread_g(log: [Entry], from: Int, to: Int) -> Int {
+  log.sum(entry => if from <= entry.at < to { entry.salt_g } else { 0 })
 }
 
 pub fn Record.new() -> Record {
@@ -132,7 +132,7 @@ pub fn Record.new() -> Record {
 pub fn Record.driven_m(self) -> Position { @meters.size }
 
 pub fn Record.is_treated(self, at: Position) -> Bool {
-  claim result == any meter in @log { meter.at == at and meter.cause is none }
+  claim result == any entry in @log { entry.at == at and entry.cause is none }
 
   at < @meters.size and @meters[at].verdict() is :treated
 }
@@ -144,27 +144,27 @@ pub fn Record.salt_between_g(self, from: Position, to: Position) -> Int {
   @salt_by_meter_g[from..to].sum(salt_g => Int(salt_g))
 }
 
-pub fn Record.add(edit self, meter: Meter) {
-  require @log.size < max_log_size and meter.at < max_route_m
-  require meter.at <= @meters.size and not @is_treated(meter.at)
-  proved require every earlier in @log { earlier.is_before(meter.pass, meter.at) }
-  claim @log == old @log + [meter]
+pub fn Record.add(edit self, entry: Entry) {
+  require @log.size < max_log_size and entry.at < max_route_m
+  require entry.at <= @meters.size and not @is_treated(entry.at)
+  proved require every earlier in @log { earlier.is_before(entry.pass, entry.at) }
+  claim @log == old @log + [entry]
 
-  @log.push(meter)
-  @salt_g += meter.salt_g
-  @brine_ml += meter.brine_ml
-  if meter.at == @meters.size {
-    @meters.push(meter)
-    @salt_by_meter_g.push(meter.salt_g)
-    @tally.add(meter.verdict())
+  @log.push(entry)
+  @salt_g += entry.salt_g
+  @brine_ml += entry.brine_ml
+  if entry.at == @meters.size {
+    @meters.push(entry)
+    @salt_by_meter_g.push(entry.salt_g)
+    @tally.add(entry.verdict())
     return
   }
 
-  @salt_by_meter_g[meter.at] += meter.salt_g
-  standing = @meters[meter.at].verdict()
-  if rank(meter.verdict()) >= rank(standing) {
-    @meters[meter.at] = meter
+  @salt_by_meter_g[entry.at] += entry.salt_g
+  standing = @meters[entry.at].verdict()
+  if rank(entry.verdict()) >= rank(standing) {
+    @meters[entry.at] = entry
     if standing is :skipped { @tally.skipped_m -= 1 } else { @tally.undertreated_m -= 1 }
-    @tally.add(meter.verdict())
+    @tally.add(entry.verdict())
   }
 }

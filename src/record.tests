@@ -2,7 +2,7 @@
 fn record_of(passes: [(u16, Cause?)]) -> Record {
   var record = Record.new()
   for i, (salt_g, cause) in passes {
-    record.add(Meter { at: 0, pass: u8(i + 1), kmh: 36, salt_g, brine_ml: 1, width_cm: 700, cause })
+    record.add(Entry { at: 0, pass: u8(i + 1), kmh: 36, salt_g, brine_ml: 1, width_cm: 700, cause })
   }
 
   record
@@ -15,7 +15,7 @@ test "a better pass replaces a meter's verdict, and the meter is still counted o
 
 test "a worse pass is logged, but changes neither the verdict nor its cause" {
   record = record_of([(70, :belt_lagging), (0, :hopper_empty)])
-  expect record.log.map(meter => meter.cause) == [:belt_lagging, :hopper_empty]
+  expect record.log.map(entry => entry.cause) == [:belt_lagging, :hopper_empty]
   expect record.meters == [record.log[0]]
   expect record.tally == Tally { undertreated_m: 1 }
 }

@@ -74,7 +74,7 @@ fn parse_action(words: [Str]) -> Action fails Invalid {
     ["block", percent] => :set_blockage(parse_blockage(percent))
     ["clear"] => :set_blockage(0)
     ["refill", salt, brine] => :refill(parse_load(salt, :salt), parse_load(brine, :brine))
-    ["back", meter] => :back(parse_position(meter))
+    ["back", at] => :back(parse_position(at))
     else => fail :action
   }
 }

@@ -4,7 +4,8 @@ import json { Json }
 pub const max_route_m = 1_000_000
 pub const max_stretches = 10_000
 
-// A distance along the route, which is also the number of the meter that begins there.
+// A distance along the route, which is also the number of the meter that begins there. The code
+// calls one `at`, and a reply calls it `meter`.
 pub type Position = Int where 0 <= it <= max_route_m
 pub type Distance = Int where 1 <= it <= max_route_m
 pub type StretchNumber = Int where 1 <= it <= max_stretches
@@ -74,9 +75,9 @@ pub fn Route.new(stretches: [Stretch]) -> Route fails InvalidRoute {
 }
 
 // Returns the index of the leg that a meter belongs to.
-pub fn Route.index_at(self, meter: Position) -> Size {
-  require meter < @length_m
-  claim result < @legs.size and @legs[result].start <= meter < @legs[result].end
+pub fn Route.index_at(self, at: Position) -> Size {
+  require at < @length_m
+  claim result < @legs.size and @legs[result].start <= at < @legs[result].end
 
-  @legs.partition_point(leg => leg.end <= meter)
+  @legs.partition_point(leg => leg.end <= at)
 }

@@ -7,7 +7,7 @@ expect road(1, 1, 1).need_g() == 1
 test "each meter belongs to one stretch" {
   route = Route.new([road(3), road(1), road(2)])
   expect route.length_m == 6
-  expect List.filled_by(6, meter => route.index_at(meter)) == [0, 0, 0, 1, 2, 2]
+  expect List.filled_by(6, at => route.index_at(at)) == [0, 0, 0, 1, 2, 2]
 }
 
 test "a route has to be within the limits" {

@@ -42,12 +42,12 @@ pub fn truck_on(
 
 // The grams on each meter, from this one on.
 pub fn doses(truck: Truck, from: Int = 0) -> List<Int> {
-  truck.record.meters[from..].map(meter => Int(meter.salt_g))
+  truck.record.meters[from..].map(entry => Int(entry.salt_g))
 }
 
 // The causes in order along the road, with each run of the same cause listed once.
 pub fn causes(truck: Truck, from: Int = 0) -> List<Cause?> {
-  var found = truck.record.meters[from..].map(meter => meter.cause)
+  var found = truck.record.meters[from..].map(entry => entry.cause)
   found.dedup()
   found
 }

@@ -32,8 +32,8 @@ pub data Status is Json {
 pub fn Status.of(truck: Truck) -> Status {
   claim result.treated_m + result.undertreated_m + result.skipped_m == result.driven_m
   claim result.driven_m == truck.record.meters.size
-  claim result.treated_m == truck.record.meters.count(meter => meter.verdict() is :treated)
-  claim result.skipped_m == truck.record.meters.count(meter => meter.verdict() is :skipped)
+  claim result.treated_m == truck.record.meters.count(entry => entry.verdict() is :treated)
+  claim result.skipped_m == truck.record.meters.count(entry => entry.verdict() is :skipped)
 
   claim result.salt_spread_g + result.salt_left_g == result.salt_loaded_g
   claim result.salt_loaded_g == truck.salt_loaded_g and result.salt_left_g == truck.salt_left_g

@@ -2,7 +2,7 @@
 import ./coverage { StretchReport }
 import ./judge { Tolerance }
 import ./machine { Blockage, Speed }
-import ./record { Cause, Meter, Tally }
+import ./record { Cause, Entry, Tally }
 import ./samples { Lane, LaneLength, causes, doses, hill, lane, road, roads_of, truck_on }
 import ./status { Status }
 import ./trips { Trip, outline }
@@ -44,7 +44,7 @@ test "the tolerance is taken from the whole grams that a meter needs" {
 test "in a burst, the tolerance is taken from the route's weight" {
   var trip = Trip.new([lane], tolerance: 10)
   expect trip.after("burst 10, block 55, drive 5 10").treated_m == 10
-  for meter in 0..10 { expect trip.passes(meter) == [(1, 54)] }
+  for at in 0..10 { expect trip.passes(at) == [(1, 54)] }
 }
 
 test "a tolerance forgives a small rise in speed, and changes neither the salt nor max_kmh" {
@@ -89,7 +89,7 @@ test "there's no tolerance on width" {
   (tolerance, cause) = each((10, Cause.too_fast_for_spinner), (0, Cause.blocked))
   var trip = Trip.new([road(100, 1_300, 1)], tolerance: tolerance)
   _ = trip.after("block 5, drive 30 10")
-  for meter in 0..10 { expect trip.passes(meter) == [(1, 12)] }
+  for at in 0..10 { expect trip.passes(at) == [(1, 12)] }
   expect outline(trip.gaps()) == [(0, 10, :undertreated, cause)]
 }
 
@@ -132,8 +132,8 @@ test "a first pass spreads the same whatever the tolerance, which only ever trea
   }) else panic("there are two trucks")
 
   expect tolerant.log.size == strict.log.size
-  for at, meter in strict.log {
-    expect Meter { ..tolerant.log[at], cause: meter.cause } == meter
+  for at, entry in strict.log {
+    expect Entry { ..tolerant.log[at], cause: entry.cause } == entry
     expect tolerant.is_treated(at) or not strict.is_treated(at)
   }
 }

@@ -7,7 +7,7 @@ import ./forecast { is_forecast_kept }
 import ./judge { Delivery, Tolerance, has_right_cause, is_fairly_judged }
 import ./machine { Blockage, Dose, Feed, Rpm, Speed }
 import ./promised
-import ./record { Meter, Pass, Record, is_no_better, max_passes }
+import ./record { Entry, Pass, Record, is_no_better, max_passes }
 import ./route { Distance, Leg, Position, Route, Stretch, Width, max_route_m }
 
 const max_load = 1_000_000_000
@@ -39,20 +39,20 @@ pub type Truck {
 }
   claim @position <= @record.meters.size <= @route.length_m
   claim @pass > 1 or @position == @record.meters.size
-  claim every meter in @record.log { meter.is_before(@pass, @position) }
+  claim every entry in @record.log { entry.is_before(@pass, @position) }
   claim @record.log.size <= (@pass - 1) * max_route_m + @position
 
   // The salt on the road plus the salt in the hopper is the salt that was loaded.
-  claim @record.log.sum(meter => meter.salt_g) + @salt_left_g == @salt_loaded_g
-  claim @record.log.sum(meter => meter.brine_ml) + @brine_left_ml == @brine_loaded_ml
+  claim @record.log.sum(entry => entry.salt_g) + @salt_left_g == @salt_loaded_g
+  claim @record.log.sum(entry => entry.brine_ml) + @brine_left_ml == @brine_loaded_ml
 
   claim @salt_added_at <= @record.log.size and @brine_added_at <= @record.log.size
   claim @has_salt_run_short == not had_salt(@record.log[@salt_added_at..])
   claim @has_brine_run_short == not had_brine(@record.log[@brine_added_at..])
 
-  claim every meter in @record.log {
+  claim every entry in @record.log {
     every leg in @route.legs {
-      if leg.start <= meter.at < leg.end { is_fairly_judged(meter, leg.stretch, @tolerance) }
+      if leg.start <= entry.at < leg.end { is_fairly_judged(entry, leg.stretch, @tolerance) }
     }
   }
 
@@ -106,16 +106,16 @@ pub spec fn is_same_trip(earlier: Truck, later: Truck) -> Bool {
     and every at, best in earlier.record.meters { is_no_better(best, later.record.meters[at]) }
 }
 
-pub spec fn logged_between(earlier: Truck, later: Truck) -> [Meter] {
+pub spec fn logged_between(earlier: Truck, later: Truck) -> [Entry] {
   later.record.log[min(earlier.record.log.size, later.record.log.size)..]
 }
 
-pub spec fn had_salt(meters: [Meter]) -> Bool {
-  every meter in meters { meter.cause != :hopper_empty }
+pub spec fn had_salt(entries: [Entry]) -> Bool {
+  every entry in entries { entry.cause != :hopper_empty }
 }
 
-pub spec fn had_brine(meters: [Meter]) -> Bool {
-  every meter in meters {
-    promised.salt_g_per_brine_ml * meter.brine_ml >= meter.salt_g
+pub spec fn had_brine(entries: [Entry]) -> Bool {
+  every entry in entries {
+    promised.salt_g_per_brine_ml * entry.brine_ml >= entry.salt_g
   }
 }

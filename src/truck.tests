@@ -124,7 +124,7 @@ test "brine goes out with the salt, and when it's gone the salt is spread dry" {
   truck.drive(9, 1)
   truck.set_blockage(0)
   truck.drive(9, 4)
-  expect truck.record.meters.map(meter => Int(meter.brine_ml)) == [0, 47, 47, 6, 0]
+  expect truck.record.meters.map(entry => Int(entry.brine_ml)) == [0, 47, 47, 6, 0]
   expect truck.brine_left_ml == 0
   expect causes(truck, from: 1) == [none]
 }
@@ -157,9 +157,9 @@ test "going back halts the truck and ends its burst, but leaves the blockage and
 test "the truck goes back only to a meter that's behind it, and for ten passes in all" {
   var truck = truck_on([road(100)])
   truck.drive(9, 50)
-  for meter in reverse 41..50 {
-    expect truck.go_back(meter + 1) fails :not_behind
-    truck.go_back(meter)
+  for at in reverse 41..50 {
+    expect truck.go_back(at + 1) fails :not_behind
+    truck.go_back(at)
   }
 
   expect truck.go_back(41) fails :not_behind
@@ -176,7 +176,7 @@ test "the belt gets going over treated meters, with the gate shut, and is ready 
   truck.go_back(0)
   truck.drive(36, 70)
   again = truck.record.log[60..]
-  expect again.map(meter => Int(meter.at))
+  expect again.map(entry => Int(entry.at))
     == List.filled_by(30, i => if i < 20 { 20 + i } else { 40 + i })
   expect truck.record.tally == Tally { treated_m: 70 }
   expect (truck.record.salt_g, truck.record.brine_ml) == (70 * 140, 70 * 47)

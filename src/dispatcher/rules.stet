@@ -71,7 +71,7 @@ spec fn is_possible(action: Action, truck: Truck) -> Bool {
   match action {
     :drive(_, distance_m) => distance_m <= truck.left_m()
     :refill(salt_g, brine_ml) => can_refill(truck, salt_g, brine_ml)
-    :back(meter) => can_go_back(truck, meter)
+    :back(at) => can_go_back(truck, at)
     :stop | :burst(_) | :set_blockage(_) => true
   }
 }
@@ -89,6 +89,6 @@ spec fn is_carried_out(action: Action, earlier: Truck, later: Truck) -> Bool {
     :burst(distance_m) => has_begun_burst(earlier, later, distance_m)
     :set_blockage(blockage) => has_set_blockage(earlier, later, blockage)
     :refill(salt_g, brine_ml) => has_refilled(earlier, later, salt_g, brine_ml)
-    :back(meter) => has_gone_back(earlier, later, meter)
+    :back(at) => has_gone_back(earlier, later, at)
   }
 }

@@ -29,8 +29,8 @@ pub spec fn is_ready_for(truck: Truck, kmh: Speed, at: Int) -> Bool {
 
 // Whether a belt that comes to a meter at `feed` can be up to a leg's weight by `from_m`, or at
 // once if it's past there.
-pub spec fn is_on_course(feed: Feed, meter: Int, kmh: Speed, leg: Leg, from_m: Int) -> Bool {
-  feed + (max(from_m - meter, 0) + 1) * machine.feed_change_per_meter(kmh)
+pub spec fn is_on_course(feed: Feed, at: Int, kmh: Speed, leg: Leg, from_m: Int) -> Bool {
+  feed + (max(from_m - at, 0) + 1) * machine.feed_change_per_meter(kmh)
     >= machine.feed_for(u32(leg.stretch.need_g()), kmh)
 }
 

@@ -141,7 +141,7 @@ pub fn is_first_pass_the_same(
   for action in actions {
     invariant is_in_step(one, other)
 
-    if action is :back(meter) and meter < one.position { break }
+    if action is :back(at) and at < one.position { break }
     carry_out(edit one, action) catch _ {}
     carry_out(edit other, action) catch _ {}
   }

@@ -58,12 +58,12 @@ spec fn first_meter_left(truck: Truck, index: Int) -> Int {
 spec fn is_partway(
   truck: Truck,
   kmh: Speed,
-  meter: Int,
+  at: Int,
   feed: Feed,
   salt_g: Int,
   brine_ml: Int,
 ) -> Bool {
-  rest = trial_run(truck.route, truck.record, truck.burst_end, kmh, meter, feed)
+  rest = trial_run(truck.route, truck.record, truck.burst_end, kmh, at, feed)
   whole = still_needed(truck, kmh)
   salt_g + rest.salt_needed_g == whole.salt_needed_g
     and brine_ml + rest.brine_needed_ml == whole.brine_needed_ml

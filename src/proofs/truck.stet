@@ -21,8 +21,8 @@ pub spec fn flow_of(truck: Truck) -> Flow {
     burst_end: truck.burst_end,
     salt_left_g: truck.salt_left_g,
     brine_left_ml: truck.brine_left_ml,
-    salt_g: truck.record.log.map(meter => Int(meter.salt_g)),
-    brine_ml: truck.record.log.map(meter => Int(meter.brine_ml)),
+    salt_g: truck.record.log.map(entry => Int(entry.salt_g)),
+    brine_ml: truck.record.log.map(entry => Int(entry.brine_ml)),
   }
 }
 

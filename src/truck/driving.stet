@@ -55,8 +55,8 @@ spec fn has_logged_drive(earlier: Truck, later: Truck, kmh: Speed) -> Bool {
   }
 }
 
-spec fn is_logged(log: [Meter], pass: Int, at: Int) -> Bool {
-  any meter in log { meter.pass == pass and meter.at == at }
+spec fn is_logged(log: [Entry], pass: Int, at: Int) -> Bool {
+  any entry in log { entry.pass == pass and entry.at == at }
 }
 
 spec fn is_same_load(earlier: Truck, later: Truck) -> Bool {
@@ -76,14 +76,14 @@ fn Truck.drive_meter(edit self, kmh: Speed) {
   // A meter is judged by the weight and the width in its record, so those mustn't be more than the
   // machine could deliver.
   claim (@feed - old @feed).abs() <= machine.feed_change_per_meter(kmh)
-  claim every meter in logged_between(old self, self) {
-    machine.can_deliver(meter.salt_g, @feed, @blockage, kmh)
-      and meter.width_cm <= @rpm - promised.slipstream_cm_per_kmh * kmh
+  claim every entry in logged_between(old self, self) {
+    machine.can_deliver(entry.salt_g, @feed, @blockage, kmh)
+      and entry.width_cm <= @rpm - promised.slipstream_cm_per_kmh * kmh
   }
 
   spec stretch = (old @route).legs[(old @route).index_at(old @position)].stretch
-  claim every meter in logged_between(old self, self) {
-    has_right_cause(meter, stretch, @tolerance, old @salt_left_g, @blockage)
+  claim every entry in logged_between(old self, self) {
+    has_right_cause(entry, stretch, @tolerance, old @salt_left_g, @blockage)
   }
 
   index = @route.index_at(@position)
@@ -93,9 +93,9 @@ fn Truck.drive_meter(edit self, kmh: Speed) {
 
   // The gate is shut over a treated meter, but the belt and the spinner run on.
   if not @record.is_treated(@position) {
-    meter = @entry_for(@route.legs[index].stretch, kmh, feed, throw.width_cm)
+    entry = @entry_for(@route.legs[index].stretch, kmh, feed, throw.width_cm)
     spec before = @record
-    @record.add(meter)
+    @record.add(entry)
 
     // Recording this meter changes nothing on the road ahead.
     proof forecast.only_road_ahead_matters(
@@ -108,10 +108,10 @@ fn Truck.drive_meter(edit self, kmh: Speed) {
       feed,
     )
 
-    @salt_left_g -= meter.salt_g
-    @brine_left_ml -= meter.brine_ml
-    if meter.cause == :hopper_empty { @has_salt_run_short = true }
-    if meter.brine_ml < machine.brine_for(meter.salt_g) { @has_brine_run_short = true }
+    @salt_left_g -= entry.salt_g
+    @brine_left_ml -= entry.brine_ml
+    if entry.cause == :hopper_empty { @has_salt_run_short = true }
+    if entry.brine_ml < machine.brine_for(entry.salt_g) { @has_brine_run_short = true }
   }
 
   @position += 1
@@ -121,7 +121,7 @@ fn Truck.drive_meter(edit self, kmh: Speed) {
 }
 
 // What to record of the meter that the truck has come to, with its belt and spinner running so.
-fn Truck.entry_for(self, stretch: Stretch, kmh: Speed, feed: Feed, width_cm: Width) -> Meter {
+fn Truck.entry_for(self, stretch: Stretch, kmh: Speed, feed: Feed, width_cm: Width) -> Entry {
   require width_cm <= stretch.width_cm
   claim (result.pass, result.at, result.kmh) == (@pass, @position, kmh)
   claim result.salt_g <= @salt_left_g and result.brine_ml <= @brine_left_ml
@@ -132,7 +132,7 @@ fn Truck.entry_for(self, stretch: Stretch, kmh: Speed, feed: Feed, width_cm: Wid
   salt_g: Dose = min(machine.past_blockage(machine.dose(feed, kmh), @blockage), @salt_left_g)
   brine_ml: Dose = min(machine.brine_for(salt_g), @brine_left_ml)
   delivery = Delivery { salt_g, width_cm, kmh, hopper_g: @salt_left_g, blockage: @blockage }
-  Meter {
+  Entry {
     at: u32(@position),
     pass: u8(@pass),
     kmh: u8(kmh),

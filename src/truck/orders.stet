@@ -39,29 +39,29 @@ pub spec fn has_begun_burst(earlier: Truck, later: Truck, distance_m: Int) -> Bo
 }
 
 // Begins the next pass, from a meter that's behind the truck.
-pub fn Truck.go_back(edit self, meter: Position) fails Refusal {
-  claim succeeds == can_go_back(old self, meter)
+pub fn Truck.go_back(edit self, at: Position) fails Refusal {
+  claim succeeds == can_go_back(old self, at)
   claim if fails { identical(self, old self) }
-  claim if succeeds { has_gone_back(old self, self, meter) }
+  claim if succeeds { has_gone_back(old self, self, at) }
 
-  if meter >= @position { fail :not_behind }
+  if at >= @position { fail :not_behind }
   if @pass == max_passes { fail :too_many_passes }
 
   @stop()
   @burst_end = 0
   @pass += 1
-  @position = meter
+  @position = at
 }
 
-pub spec fn can_go_back(truck: Truck, meter: Position) -> Bool {
-  meter < truck.position and truck.pass < promised.max_passes
+pub spec fn can_go_back(truck: Truck, at: Position) -> Bool {
+  at < truck.position and truck.pass < promised.max_passes
 }
 
-pub spec fn has_gone_back(earlier: Truck, later: Truck, meter: Position) -> Bool {
+pub spec fn has_gone_back(earlier: Truck, later: Truck, at: Position) -> Bool {
   later.pass == earlier.pass + 1 and identical(later, Truck {
     ..earlier,
     pass: later.pass,
-    position: meter,
+    position: at,
     kmh: none,
     feed: 0,
     rpm: 0,
