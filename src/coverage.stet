@@ -56,8 +56,8 @@ pub fn stretches(truck: Truck, from: StretchNumber) -> Stretches {
 
 spec fn is_true_report(report: StretchReport, truck: Truck) -> Bool {
   leg = truck.route.legs.get(report.number - 1) else return false
-  driven_m = truck.record.meters.size
-  driven = truck.record.meters[min(leg.start, driven_m)..min(leg.end, driven_m)]
+  reached_m = truck.record.meters.size
+  driven = truck.record.meters[min(leg.start, reached_m)..min(leg.end, reached_m)]
   report.name == leg.stretch.name
     and (report.from_m, report.to_m) == (leg.start, leg.end)
     and report.treated_m == driven.count(entry => entry.verdict() is :treated)
@@ -95,8 +95,8 @@ fn report_on(truck: Truck, number: StretchNumber) -> StretchReport {
   claim result.number == number and is_true_report(result, truck)
 
   leg = truck.route.legs[number - 1]
-  driven_m = truck.record.driven_m()
-  (start, end) = (min(leg.start, driven_m), min(leg.end, driven_m))
+  reached_m = truck.record.reached_m()
+  (start, end) = (min(leg.start, reached_m), min(leg.end, reached_m))
   meters = truck.record.meters[start..end]
   tally = Tally.of(meters)
 
@@ -158,7 +158,7 @@ pub fn gaps(truck: Truck, from: Position) -> Gaps {
   claim result.from == from and result.gaps.size <= page_size
 
   var found = List<Gap>(), at = from
-  while at < truck.record.driven_m() {
+  while at < truck.record.reached_m() {
     // The gaps found so far are exactly the untreated meters before `at`.
     invariant is_complete(found, truck.record.meters, from, at)
 

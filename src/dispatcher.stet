@@ -13,9 +13,9 @@ import ./request { Action, Caller, Order, OrderNumber }
 import ./route { Route }
 import ./status { Status }
 import ./truck {
-  Load, Refusal, Truck, can_go_back, can_refill, has_begun_burst, has_driven, has_gone_back,
-  has_refilled, has_set_blockage, has_stopped, flow_of, has_kept_to_belt, has_kept_to_flow,
-  is_same_trip,
+  Load, Refusal, Truck, can_go_back, can_refill, flow_of, has_begun_burst, has_driven,
+  has_gone_back, has_refilled, has_set_blockage, has_spread_whatever_the_tolerance, has_stopped,
+  has_treated_where_belt_was_ready, is_same_trip,
 }
 
 // A caller is never forgotten, since a late copy of its first order would then be carried out

@@ -13,7 +13,7 @@ test "a repeated order gets its first reply, and isn't carried out again" {
   first = server.answer("ann 1 drive 36 100")
   expect server.answer("bob 1 drive 36 50") is some(:done(_))
   expect server.answer("ann 1 drive 36 100") == first
-  expect server.truck.record.driven_m() == 150
+  expect server.truck.record.reached_m() == 150
 }
 
 test "an order that comes late, early or changed is refused, and told the next number" {
@@ -24,7 +24,7 @@ test "an order that comes late, early or changed is refused, and told the next n
     each((1, Objection.out_of_order), (2, Objection.number_reused), (4, Objection.out_of_order))
   expect server.answer("ann {number} drive 36 11")
     == refusal("ann", number, :dispatcher(objection), 3)
-  expect server.truck.record.driven_m() == 20
+  expect server.truck.record.reached_m() == 20
 }
 
 test "an order that came early uses up no number, and is carried out in its turn" {

@@ -129,7 +129,8 @@ pub fn Record.new() -> Record {
   Record {}
 }
 
-pub fn Record.driven_m(self) -> Position { @meters.size }
+// How far along the route any pass has come.
+pub fn Record.reached_m(self) -> Position { @meters.size }
 
 pub fn Record.is_treated(self, at: Position) -> Bool {
   claim result == any entry in @log { entry.at == at and entry.cause is none }

@@ -8,7 +8,7 @@ pub data Status is Json {
   tolerance_percent: Int,
   pass: Int,
   position_m: Int,
-  driven_m: Int,
+  driven_m: Int,  // the road reached, so a meter that two passes drove counts once
   treated_m: Int,
   undertreated_m: Int,
   skipped_m: Int,
@@ -61,7 +61,7 @@ pub fn Status.of(truck: Truck) -> Status {
     tolerance_percent: truck.tolerance,
     pass: truck.pass,
     position_m: truck.position,
-    driven_m: truck.record.driven_m(),
+    driven_m: truck.record.reached_m(),
     treated_m: tally.treated_m,
     undertreated_m: tally.undertreated_m,
     skipped_m: tally.skipped_m,

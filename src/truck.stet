@@ -1,6 +1,6 @@
 // The truck on its route: its state, and what always holds of it. Every change to the trip goes
 // through this module, whose parts in truck/ have the orders.
-part truck/driving, truck/orders, proofs/belt, proofs/truck
+part truck/driving, truck/orders, proofs/belt, proofs/first_pass
 
 import ./control
 import ./forecast { is_forecast_kept }

@@ -51,7 +51,7 @@ test "the truck can't drive past the end of its route" {
   expect truck.drive(36, 11) fails :past_end
   truck.drive(36, 10)
   expect truck.drive(36, 1) fails :past_end
-  expect truck.record.driven_m() == 10
+  expect truck.record.reached_m() == 10
 }
 
 test "a blockage holds salt back in the hopper until it's cleared" {

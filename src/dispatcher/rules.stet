@@ -82,8 +82,8 @@ spec fn is_carried_out(action: Action, earlier: Truck, later: Truck) -> Bool {
     :drive(kmh, distance_m) => {
       has_driven(earlier, later, kmh, distance_m)
         and is_forecast_kept(earlier, later, kmh)
-        and has_kept_to_flow(earlier, later, kmh, distance_m)
-        and has_kept_to_belt(earlier, later, kmh)
+        and has_spread_whatever_the_tolerance(earlier, later, kmh, distance_m)
+        and has_treated_where_belt_was_ready(earlier, later, kmh)
     }
     :stop => has_stopped(earlier, later)
     :burst(distance_m) => has_begun_burst(earlier, later, distance_m)

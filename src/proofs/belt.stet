@@ -10,8 +10,9 @@ pub spec fn feed_at(truck: Truck, kmh: Speed, at: Int) -> Feed {
   machine.next_feed(feed_at(truck, kmh, at - 1), setting, kmh)
 }
 
-// With a clear chute and salt to spare, a drive treats each meter that the belt is ready for.
-pub spec fn has_kept_to_belt(earlier: Truck, later: Truck, kmh: Speed) -> Bool {
+// A drive runs the belt as `feed_at` says. With a clear chute and salt to spare, it treats each
+// meter that the belt is ready for.
+pub spec fn has_treated_where_belt_was_ready(earlier: Truck, later: Truck, kmh: Speed) -> Bool {
   later.feed == feed_at(earlier, kmh, later.position - 1)
     and later.salt_left_g <= earlier.salt_left_g
     and (earlier.blockage > 0

@@ -5,8 +5,11 @@ pub fn Truck.drive(edit self, kmh: Speed, distance_m: Distance) fails Refusal {
   claim fails == (distance_m > (old self).left_m())
   claim if fails { identical(self, old self) }
   claim if succeeds { has_driven(old self, self, kmh, distance_m) }
-  claim if succeeds { has_kept_to_flow(old self, self, kmh, distance_m) }
-  claim if succeeds { has_kept_to_belt(old self, self, kmh) }
+  claim if succeeds {
+    has_spread_whatever_the_tolerance(old self, self, kmh, distance_m)
+  }
+
+  claim if succeeds { has_treated_where_belt_was_ready(old self, self, kmh) }
   claim is_forecast_kept(old self, self, kmh)
 
   if distance_m > @left_m() { fail :past_end }
@@ -20,8 +23,8 @@ pub fn Truck.drive(edit self, kmh: Speed, distance_m: Distance) fails Refusal {
     }
 
     invariant is_forecast_kept(start, self, kmh)
-    invariant has_kept_to_flow(start, self, kmh, driven_m)
-    invariant has_kept_to_belt(start, self, kmh)
+    invariant has_spread_whatever_the_tolerance(start, self, kmh, driven_m)
+    invariant has_treated_where_belt_was_ready(start, self, kmh)
 
     @drive_meter(kmh)
   }
@@ -71,7 +74,7 @@ fn Truck.drive_meter(edit self, kmh: Speed) {
   claim has_driven(old self, self, kmh, 1)
   claim if @pass == 1 { flow_of(self) == after_meter(flow_of(old self), @route, kmh) }
   claim is_forecast_kept(old self, self, kmh)
-  claim has_kept_to_belt(old self, self, kmh)
+  claim has_treated_where_belt_was_ready(old self, self, kmh)
 
   // A meter is judged by the weight and the width in its record, so those mustn't be more than the
   // machine could deliver.

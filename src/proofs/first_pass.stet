@@ -52,8 +52,14 @@ spec fn after_drive(flow: Flow, route: Route, kmh: Speed, distance_m: Int) -> Fl
   after_meter(after_drive(flow, route, kmh, distance_m - 1), route, kmh)
 }
 
-// On the first pass, the route and the flow so far settle what a drive spreads.
-pub spec fn has_kept_to_flow(earlier: Truck, later: Truck, kmh: Speed, distance_m: Int) -> Bool {
+// On the first pass, the route and the flow so far settle what a drive spreads, and neither has the
+// tolerance in it.
+pub spec fn has_spread_whatever_the_tolerance(
+  earlier: Truck,
+  later: Truck,
+  kmh: Speed,
+  distance_m: Int,
+) -> Bool {
   earlier.pass > 1
     or flow_of(later) == after_drive(flow_of(earlier), earlier.route, kmh, distance_m)
 }
