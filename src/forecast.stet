@@ -97,6 +97,11 @@ spec fn trial_run(
   claim 0 <= result.salt_needed_g <= promised.salt_g_per_brine_ml * result.brine_needed_ml
   claim from < 0 or 100 * result.salt_needed_g >= least_salt_cg(route, record, from)
 
+  // No meter takes more than a u16 holds, so the totals fit in a Needs.
+  claim result.brine_needed_ml
+    <= result.salt_needed_g
+    <= u16.max_value() * max(route.length_m - from, 0)
+
   if not (0 <= from < route.length_m) { return Needs { salt_needed_g: 0, brine_needed_ml: 0 } }
   index = route.index_at(from)
   next = machine.next_feed(feed, control.belt_setting(route, index, from, burst_end, kmh), kmh)
