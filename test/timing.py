@@ -1,27 +1,13 @@
 #!/usr/bin/env python3
-"""Drives ten passes of the longest route on the built server, and times every request."""
-import json
-import os
-import socket
-import subprocess
-import time
+"""Checks that the built server answers within a second, through ten passes of the longest route."""
+from harness import ask_timed, serving, stretch
 
-PORT = int(os.environ["PORT"])
 ROUTE_M = 1_000_000
 LOAD = 100_000_000
 
 
 def ask(line):
-    with socket.socket(socket.AF_INET, socket.SOCK_DGRAM) as client:
-        client.settimeout(30)
-        started = time.monotonic()
-        client.sendto(line.encode(), ("127.0.0.1", PORT))
-        reply = json.loads(client.recv(65536))
-
-    seconds = time.monotonic() - started
-    print(f"{line}: {1000 * seconds:.1f} ms")
-    assert seconds < 1, line
-    return reply
+    return ask_timed(line, limit_s=1)
 
 
 def check_pass(number):
@@ -52,21 +38,10 @@ def check_trip():
 
 
 def run(stretches, tolerance):
-    stretch = {"name": "A470", "length_m": ROUTE_M // stretches, "width_cm": 730}
-    with open("route.json", "w") as file:
-        json.dump([{**stretch, "salt_g_per_m2": [5, 8][i % 2]} for i in range(stretches)], file)
-
-    options = f"--port {PORT} --route route.json --salt-g {LOAD} --brine-ml {LOAD}".split()
-    options += ["--tolerance-percent", str(tolerance)]
-    server = subprocess.Popen([os.environ["PROGRAM"], *options], stdout=subprocess.PIPE)
-    try:
-        assert server.stdout.readline() == b"ready\n"
+    route = [stretch(ROUTE_M // stretches, 730, [5, 8][i % 2]) for i in range(stretches)]
+    with serving(route, salt_g=LOAD, brine_ml=LOAD, tolerance=tolerance):
         assert ask("status")["tolerance_percent"] == tolerance
         check_trip()
-        server.terminate()
-        assert server.wait(10) == 0
-    finally:
-        server.kill()
 
 
 # Driving is slowest with the most stretches, and a page is slowest when it has the whole route.
