@@ -12,13 +12,8 @@
 
 ## Other rules
 The server:
-- The truck doesn't move with the clock. A caller gives a speed and a distance, so the same orders always give the same record.
-- One run of the server is one trip, which may have several loads. The record doesn't outlive the server.
 - Anyone on the same machine may call. There is no sign-in, and no limit on a caller's pace.
 - Ten passes of the largest route leave every request under a second.
-- A datagram gets no reply if it's over 512 bytes, isn't UTF-8, or doesn't begin with an ASCII letter.
-- A route has at most 1,000 km and 10,000 stretches. A stretch has at most 50 m of width, 1,000 g/m² and 120 bytes of name. A load is at most 1,000,000,000 g or ml. The server exits with 2 at the start if any of these is broken.
-- A trip has at most 100,000 callers, whose names have at most 64 bytes. A caller counts once it has used up a number, even on an order that the truck refused.
 
 The truck:
 - The belt's, the spinner's and the brine pump's figures are made up, to suit a large gritter.
