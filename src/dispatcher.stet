@@ -39,19 +39,17 @@ pub type Reason = dispatcher(Objection) | truck(Refusal)
 pub type Objection = out_of_order | number_reused | too_many_callers
 
 // A reply has just the name of the objection or the refusal.
-pub Reason is Shown {
-  fn text(self) -> Text {
+pub Reason is StandIn {
+  fn stand_in(self) -> Text {
     match self {
       :dispatcher(objection) => objection.name
       :truck(refusal) => refusal.name
     }
   }
-}
 
-pub Reason is FromText {
-  fn read(text: Str) -> Reason? {
-    if Objection.from_name(text) is some(objection) { return :dispatcher(objection) }
-    :truck(try Refusal.from_name(text))
+  fn from_stand_in(take name: Text) -> Reason? {
+    if Objection.from_name(name) is some(objection) { return :dispatcher(objection) }
+    :truck(try Refusal.from_name(name))
   }
 }
 

@@ -44,7 +44,7 @@ fn serve(socket: net.Socket, take truck: Truck) -> Bool {
         reply = dispatcher.answer(datagram) else continue
 
         // If the reply is lost, the caller asks again.
-        _ = Udp.reply(socket, sender, "{json.encode(reply)}\n")
+        _ = Udp.reply(socket, sender, json.encode(reply) + "\n")
       }
       :refused | :timed_out => {}
       :closed | :canceled | :malformed => return tasks.is_canceled()
