@@ -1,5 +1,6 @@
 // The figures that README.md promises, for claims alone. The code keeps its own constants, on
-// purpose: if one of those is changed by mistake, a claim that uses the figure here fails.
+// purpose, so that one slip can't change both a claim and the code that it checks. The belt's limit
+// and lag aren't here: the claims share those with machine.stet, and tests check them.
 
 pub const max_load = 1_000_000_000
 pub const max_passes = 10
